@@ -1,0 +1,97 @@
+// A town as it's drawn: a grid of spots, with mains between neighbors.
+import ./network { Network, Pipe }
+
+pub data Spot { column: Int, row: Int }
+
+// How far apart two spots are, in a chess king's moves.
+pub fn Spot.gap(self, other: Spot) -> Int {
+  max((@column - other.column).abs(), (@row - other.row).abs())
+}
+
+pub table Building | title: Str {
+  hospital         | "Hospital"
+  school           | "School"
+  fire_station     | "Fire station"
+  bakery           | "Bakery"
+}
+
+// What's at a spot. All the mains that meet there join, except at a crossing, where the east-west
+// main hops over the north-south one.
+pub type Site = street | crossing | burst | reservoir | building(Building)
+
+// A landmark stands at the end of a main of its own, so water never has to pass through one.
+pub fn Site.is_landmark(self) -> Bool { self is :reservoir | :building(_) }
+
+// `to` is the next spot east or south of `from`. A valve is halfway between them.
+pub data Main { from: Spot, to: Spot, has_valve: Bool = false }
+
+pub fn Main.runs_east(self) -> Bool { @from.row == @to.row }
+
+pub fn Main.touches(self, spot: Spot) -> Bool { spot == @from or spot == @to }
+
+pub data Town { columns: Size, rows: Size, sites: List<Site>, mains: List<Main> }
+
+// Returns a town with a main along every street, and nothing else.
+pub fn Town.grid(columns: Size, rows: Size) -> Town {
+  var town = Town { columns, rows, sites: List.filled(columns * rows, Site.street), mains: [] }
+  for from in town.spots() {
+    east = Spot { ..from, column: from.column + 1 }
+    south = Spot { ..from, row: from.row + 1 }
+    if east.column < columns { town.mains.push(Main { from, to: east }) }
+    if south.row < rows { town.mains.push(Main { from, to: south }) }
+  }
+
+  town
+}
+
+// Returns every spot, in reading order.
+pub fn Town.spots(self) -> List<Spot> {
+  List.filled_by(@sites.size, index => Spot { column: index % @columns, row: index / @columns })
+}
+
+fn Town.index(self, spot: Spot) -> Size { spot.row * @columns + spot.column }
+
+pub fn Town.site(self, spot: Spot) -> Site { @sites[@index(spot)] }
+
+pub fn Town.set_site(edit self, spot: Spot, site: Site) {
+  index = @index(spot)
+  @sites[index] = site
+}
+
+pub fn Town.spots_with(self, is_wanted: fn(Site) -> Bool) -> List<Spot> {
+  @spots().filter(spot => is_wanted(@site(spot)))
+}
+
+pub fn Town.burst(self) -> Spot {
+  @spots_with(site => site is :burst).first() else panic("a town has a burst")
+}
+
+pub fn Town.mains_at(self, spot: Spot) -> List<Main> { @mains.filter(main => main.touches(spot)) }
+
+// Whether this main only leads to a reservoir or a building.
+pub fn Town.is_spur(self, main: Main) -> Bool {
+  @site(main.from).is_landmark() or @site(main.to).is_landmark()
+}
+
+// Returns a spot's place in the network. At a crossing, that's the main that goes under.
+pub fn Town.place(self, spot: Spot) -> Size { 2 * @index(spot) }
+
+// Returns the place where one end of a main is. A hop has a place of its own.
+pub fn Town.end_place(self, main: Main, end: Spot) -> Size {
+  if @site(end) is :crossing and main.runs_east() { @place(end) + 1 } else { @place(end) }
+}
+
+// The network's pipes are the town's mains, in the same order.
+pub fn Town.network(self) -> Network {
+  Network {
+    place_count: 2 * @sites.size,
+    pipes: @mains.map(main => Pipe {
+      from: @end_place(main, main.from),
+      to: @end_place(main, main.to),
+      has_valve: main.has_valve,
+    }),
+    reservoirs: @spots_with(site => site is :reservoir).map(spot => @place(spot)),
+    buildings: @spots_with(site => site is :building(_)).map(spot => @place(spot)),
+    burst: @place(@burst()),
+  }
+}
