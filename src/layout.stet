@@ -80,8 +80,9 @@ fn loop_count(town: Town) -> Int {
 // Takes up the mains that lead nowhere, and returns what's left if it's sound.
 fn tidied(take town: Town) -> Town? {
   loop {
+    counts = town.main_counts()
     streets = town.spots_with(site => site is :street)
-    dead_end = streets.first_where(spot => town.mains_at(spot).size == 1) else break
+    dead_end = streets.first_where(spot => counts[town.index(spot)] == 1) else break
     town.mains.retain(main => not main.touches(dead_end))
   }
 
@@ -90,20 +91,27 @@ fn tidied(take town: Town) -> Town? {
 
 // Whether each site has the mains that it needs, all of them are connected, and all but the spurs
 // are on a loop.
-fn is_sound(town: Town) -> Bool {
-  if not town.spots().all(spot => has_its_mains(town.site(spot), town.mains_at(spot).size)) {
-    return false
+pub fn is_sound(town: Town) -> Bool {
+  for index, count in town.main_counts() {
+    if not has_its_mains(town.sites[index], count) { return false }
   }
 
   network = town.network()
-  from_burst = Network { ..network, reservoirs: [network.burst] }
+  flow = Network { ..network, reservoirs: [network.burst] }.flow([])
+  if not network.pipes.all(pipe => flow.is_wet(pipe.from)) { return false }
+
+  // A pipe that neither of its ends is fed by closes a loop, with the paths that do feed them.
+  var is_fine = town.mains.map(main => town.is_spur(main))
   for index, pipe in network.pipes {
-    closed: List<Size> = if town.is_spur(town.mains[index]) { [] } else { [index] }
-    flow = from_burst.flow(closed)
-    if not flow.is_wet(pipe.from) or not flow.is_wet(pipe.to) { return false }
+    (left, right) = (network.trace(flow, pipe.from), network.trace(flow, pipe.to))
+    if left.has(index) or right.has(index) { continue }
+    is_fine[index] = true
+    for step in left + right {
+      if left.has(step) != right.has(step) { is_fine[step] = true }
+    }
   }
 
-  true
+  not is_fine.has(false)
 }
 
 fn has_its_mains(site: Site, count: Size) -> Bool {

@@ -5,32 +5,38 @@ import ./network { Network }
 pub fn smallest_sets(network: Network, limit: Size) -> List<List<Size>> {
   for size in 0..=limit {
     var found = List<List<Size>>()
-    search(network, [], size, edit found)
+    search(network, [], [], size, edit found)
     if not found.is_empty() { return found }
   }
 
   []
 }
 
-// Adds to `found` the ways to finish `closed` with up to `spare` more valves. Any of them has to
-// block whichever path feeds the burst now, so only that path's valves need trying.
-fn search(network: Network, closed: [Size], spare: Size, edit found: List<List<Size>>) {
+// Adds to `found` the ways to finish `closed` with up to `spare` more valves, none of them from
+// `kept_open`. Any way has to block whichever path feeds the burst now, so only that path's valves
+// need trying. Once one has been tried it's kept open, so that no set is found twice.
+fn search(
+  network: Network,
+  closed: [Size],
+  kept_open: [Size],
+  spare: Size,
+  edit found: List<List<Size>>,
+) {
   flow = network.flow(closed)
 
   // Closing more valves never brings a building's water back.
   if not network.buildings.all(place => flow.is_wet(place)) { return }
 
   if not flow.is_wet(network.burst) {
-    if not found.any(known => is_same_set(known, closed)) { found.push(copy closed) }
+    found.push(copy closed)
     return
   }
 
   if spare == 0 { return }
+  var tried = copy kept_open
   for pipe in network.trace(flow, network.burst) {
-    if network.pipes[pipe].has_valve { search(network, closed + [pipe], spare - 1, edit found) }
+    if not network.pipes[pipe].has_valve or tried.has(pipe) { continue }
+    search(network, closed + [pipe], tried, spare - 1, edit found)
+    tried.push(pipe)
   }
-}
-
-fn is_same_set(a: [Size], b: [Size]) -> Bool {
-  a.all(valve => b.has(valve)) and b.all(valve => a.has(valve))
 }

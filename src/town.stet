@@ -49,7 +49,8 @@ pub fn Town.spots(self) -> List<Spot> {
   List.filled_by(@sites.size, index => Spot { column: index % @columns, row: index / @columns })
 }
 
-fn Town.index(self, spot: Spot) -> Size { spot.row * @columns + spot.column }
+// Returns a spot's position in reading order.
+pub fn Town.index(self, spot: Spot) -> Size { spot.row * @columns + spot.column }
 
 pub fn Town.site(self, spot: Spot) -> Site { @sites[@index(spot)] }
 
@@ -67,6 +68,21 @@ pub fn Town.burst(self) -> Spot {
 }
 
 pub fn Town.mains_at(self, spot: Spot) -> List<Main> { @mains.filter(main => main.touches(spot)) }
+
+// Returns how many mains meet at each spot, in reading order.
+pub fn Town.main_counts(self) -> List<Size> {
+  var counts = List.filled(@sites.size, Size(0))
+  for main in @mains {
+    counts[@index(main.from)] += 1
+    counts[@index(main.to)] += 1
+  }
+
+  counts
+}
+
+pub fn Town.has_main(self, from: Spot, to: Spot) -> Bool {
+  @mains.any(main => main.from == from and main.to == to)
+}
 
 // Whether this main only leads to a reservoir or a building.
 pub fn Town.is_spur(self, main: Main) -> Bool {

@@ -1,0 +1,55 @@
+// Makes a puzzle from a seed, by adjusting a town until it has no flaws.
+import random { Rng }
+import ./changes
+import ./layout
+import ./level { Level }
+import ./review { Findings }
+import ./town { Town }
+
+pub type Puzzle {
+  pub readonly seed: Int,
+  pub readonly level: Level,
+  pub readonly town: Town,
+  pub readonly findings: Findings,
+}
+
+pub type NoPuzzle {}
+
+// A few dozen layouts are usually enough. This limit only keeps a bad level from running forever.
+const max_layouts = 10_000
+
+// A layout is dropped after this many changes in a row that didn't improve it.
+const patience = 400
+
+pub fn make(seed: Int, level: Level) -> Puzzle {
+  var rng = random.stream(seed, Int(level))
+  for _ in 0..max_layouts {
+    laid_out = layout.lay_out(level, edit rng) else continue
+    (town, findings) = adjusted(laid_out, level, edit rng) else continue
+    return Puzzle { seed, level, town, findings }
+  }
+
+  fail NoPuzzle {}
+}
+
+// Makes one small change at a time, and keeps each that doesn't make the town worse.
+fn adjusted(take town: Town, level: Level, edit rng: Rng) -> (Town, Findings)? {
+  for _ in 0..level.valves() { town = try changes.add_valve(town, edit rng) }
+
+  var least = Int.max_value(), idle = 0
+  while idle < patience {
+    idle += 1
+    next = changes.any_change(town, edit rng) else continue
+    weight = match review.review(next, level) {
+      :good(findings) => return (next, findings)
+      :flawed(flaws) => flaws.sum(flaw => flaw.weight)
+    }
+
+    if weight > least { continue }
+    if weight < least { idle = 0 }
+    town = next
+    least = weight
+  }
+
+  none
+}

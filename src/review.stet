@@ -1,0 +1,137 @@
+// Judges whether a town makes a good puzzle. Distances are in half blocks, since valves are halfway
+// along their mains.
+import ./level { Level }
+import ./network { Network }
+import ./solver
+import ./town { Main, Spot, Town }
+
+// What's wrong with a town. The weights guide the adjusting, so the faults that are judged first
+// outweigh all that's judged after them.
+pub table Flaw          | weight: Size {
+  landmark_inside_fence | 2000
+  wrong_fence_size      | 100
+  needless_fence_valve  | 100
+  nearest_not_in_fence  | 100
+  nearest_too_far       | 100
+  nearest_unclear       | 100
+  nearest_on_one_side   | 100
+  answer_too_small      | 20
+  answer_too_large      | 20
+  answers_tie           | 6
+  answer_is_obvious     | 3
+  buildings_dont_matter | 3
+  crossings_dont_matter | 2
+}
+
+// The sets of valves that the key talks about.
+pub data Findings {
+  answer: List<Size>,
+  nearest: List<Size>,  // As many as the answer has. They leave the burst running.
+  fence: List<Size>,  // The first valve on every way out of the burst. They work, but are too many.
+  shortcut: List<Size>,  // No more than the answer has. They dry the burst, and a building too.
+}
+
+pub type Verdict = good(Findings) | flawed(List<Flaw>)
+
+// A valve is near the burst if it's less than two blocks away. This is that distance, squared.
+const near_limit = 16
+
+pub fn review(town: Town, level: Level) -> Verdict {
+  network = town.network()
+  size = level.answer_size()
+  burst = town.burst()
+  ranked = network.valves().sorted_by(valve => squared_distance(town.mains[valve], burst))
+  nearest = copy ranked[..size]
+
+  // The zone is all that stays joined to the burst when every valve is closed.
+  zone = Network { ..network, reservoirs: [network.burst] }.flow(ranked)
+  fence = ranked.filter(valve => {
+    zone.is_wet(network.pipes[valve].from) != zone.is_wet(network.pipes[valve].to)
+  })
+
+  var flaws = List<Flaw>()
+  trapped = (network.reservoirs + network.buildings).count(place => zone.is_wet(place))
+  flaws.grow_by(trapped, :landmark_inside_fence)
+  flaws += fence_flaws(network, fence, nearest)
+  flaws += looks_flaws(nearest.map(valve => town.mains[valve]), town.mains[ranked[size]], burst)
+  if not flaws.is_empty() { return :flawed(flaws) }
+
+  answers = solver.smallest_sets(network, size)
+  answer = answers.first() else return :flawed([:answer_too_large])
+  flaws.grow_by(size - answer.size, :answer_too_small)
+  if answers.size > 1 { flaws.push(:answers_tie) }
+  flaws.grow_by(max(2 - answer.count(valve => not fence.has(valve)), 0), :answer_is_obvious)
+  if not has_split_crossing(town, network, answer) { flaws.push(:crossings_dont_matter) }
+
+  shortcuts = solver.smallest_sets(Network { ..network, buildings: [] }, size)
+  shortcut = shortcuts.first_where(set => dries_a_building(network, set))
+    else return :flawed(flaws + [Flaw.buildings_dont_matter])
+  if flaws.is_empty() {
+    :good(Findings { answer, nearest, fence, shortcut })
+  } else {
+    :flawed(flaws)
+  }
+}
+
+// The nearest valves should all but work: each stops some water, and one or two more would do it.
+fn fence_flaws(network: Network, fence: [Size], nearest: [Size]) -> List<Flaw> {
+  flow = network.flow(fence)
+  needless = fence.count(valve => {
+    not flow.is_wet(network.pipes[valve].from) and not flow.is_wet(network.pipes[valve].to)
+  })
+
+  extra = fence.size - nearest.size
+
+  var flaws = List<Flaw>()
+  flaws.grow_by((extra - extra.clamp(1, 2)).abs(), :wrong_fence_size)
+  flaws.grow_by(needless, :needless_fence_valve)
+  flaws.grow_by(nearest.count(valve => not fence.has(valve)), :nearest_not_in_fence)
+  flaws
+}
+
+// The nearest valves should stand out at a glance, and seem to surround the burst.
+fn looks_flaws(nearest: [Main], runner_up: Main, burst: Spot) -> List<Flaw> {
+  distances = nearest.map(main => squared_distance(main, burst))
+  offsets = nearest.map(main => offset(main, burst))
+  sides = [
+    offsets.any(((x, _)) => x < 0),
+    offsets.any(((x, _)) => x > 0),
+    offsets.any(((_, y)) => y < 0),
+    offsets.any(((_, y)) => y > 0),
+  ]
+
+  var flaws = List<Flaw>()
+  flaws.grow_by(distances.count(distance => distance >= near_limit), :nearest_too_far)
+  flaws.grow_by(sides.count(has_valve => not has_valve), :nearest_on_one_side)
+
+  // The next valve is at least a quarter as far again.
+  if distances.any(distance => 16 * squared_distance(runner_up, burst) < 25 * distance) {
+    flaws.push(:nearest_unclear)
+  }
+
+  flaws
+}
+
+fn dries_a_building(network: Network, closed: [Size]) -> Bool {
+  flow = network.flow(closed)
+  network.buildings.any(place => not flow.is_wet(place))
+}
+
+// Whether a wet main crosses a dry one, so that taking crossings for junctions spoils the answer.
+fn has_split_crossing(town: Town, network: Network, answer: [Size]) -> Bool {
+  flow = network.flow(answer)
+  town.spots_with(site => site is :crossing).any(spot => {
+    wet_count = town.mains_at(spot).count(main => flow.is_wet(town.end_place(main, spot)))
+    wet_count == 2
+  })
+}
+
+// Returns how far east and south of a spot the middle of a main is.
+fn offset(main: Main, spot: Spot) -> (Int, Int) {
+  (main.from.column + main.to.column - 2 * spot.column, main.from.row + main.to.row - 2 * spot.row)
+}
+
+fn squared_distance(main: Main, spot: Spot) -> Int {
+  (x, y) = offset(main, spot)
+  x * x + y * y
+}
