@@ -1,0 +1,73 @@
+// The small pictures on a map. Each is drawn around (0, 0), in units of which a block has 80.
+import markup
+import ./town { Building }
+
+pub const ink = "#22303c"
+pub const ground = "#f7f4ea"
+pub const water = "#1c8be0"
+pub const alarm = "#d7301f"
+
+pub fn placed(x: Int, y: Int, picture: Html) -> Html {
+  "<g transform='translate({x} {y})'>{picture}</g>\n"
+}
+
+pub fn junction() -> Html { "<circle class='junction' r='9' fill='{ink}'/>" }
+
+pub fn valve(letter: Str) -> Html {
+  """
+    <g class='valve'><circle r='14' fill='#fff' stroke='{ink}' stroke-width='3'/>
+    <text y='6' font-size='17' font-weight='bold' text-anchor='middle' fill='{ink}'>{letter}</text></g>
+    """
+}
+
+pub fn burst() -> Html {
+  """
+    <g class='burst' stroke='{ink}' stroke-width='2' stroke-linejoin='round'>
+    <path d='M0-20 6-12 18-19 13-6 21 0 12 6 19 18 6 13 0 21-6 12-18 19-13 6-21 0-12-6-19-18-6-13Z' fill='#ffcf33'/>
+    <path d='M0-11C4-5 7-2 7 3A7 7 0 0 1-7 3C-7-2-4-5 0-11Z' fill='{water}'/></g>
+    """
+}
+
+pub fn reservoir() -> Html {
+  """
+    <g class='reservoir' stroke-linecap='round'>
+    <rect x='-31' y='-23' width='62' height='46' rx='16' fill='#d5dadd' stroke='{ink}' stroke-width='2.5'/>
+    <rect x='-25' y='-17' width='50' height='34' rx='11' fill='{water}'/>
+    <path d='M-16-6q4-5 8 0t8 0 8 0 8 0M-16 6q4-5 8 0t8 0 8 0 8 0' fill='none' stroke='#fff' stroke-width='2.5'/></g>
+    """
+}
+
+pub fn building(kind: Building) -> Html {
+  picture: Html = match kind {
+    :hospital => """
+      <path d='M-28 22V-10H-15V-23H15V-10H28V22Z' fill='#fff'/>
+      <path d='M0-17V-1M-8-9H8' stroke='{alarm}' stroke-width='6'/>
+      <path d='M-6 22V8H6V22ZM-22-2h8v8h-8ZM14-2h8v8h-8Z' fill='#bfe3f7'/>
+      """
+    :school => """
+      <path d='M-27 22V-3H27V22Z' fill='#f6c667'/>
+      <path d='M-30-3-24-13H24L30-3Z' fill='#b5573a'/>
+      <path d='M-11 22V-14L0-24 11-14V22Z' fill='#fbe3ab'/>
+      <circle cy='-7' r='6' fill='#fff'/>
+      <path d='M0-11V-7H3' fill='none' stroke-width='1.5'/>
+      <path d='M-5 22V8H5V22ZM-22 4h6v9h-6ZM16 4h6v9h-6Z' fill='#fff'/>
+      """
+    :fire_station => """
+      <path d='M-28 22V-11H12V-17L20-24 28-17V22Z' fill='#de5a48'/>
+      <path d='M-22 22V4q0-6 6-6t6 6V22ZM-4 22V4q0-6 6-6t6 6V22ZM17-12h6v9h-6Z' fill='#fff'/>
+      """
+    :bakery => """
+      <path d='M-25 22V-12H25V22Z' fill='#f3d9c0'/>
+      <path d='M-17-12q0-11 17-11t17 11Z' fill='#d99a4e'/>
+      <path d='M-28 1-25-10H25L28 1Z' fill='#fff'/>
+      <path d='M-18-9V0M-6-9V0M6-9V0M18-9V0' stroke='#d9608c' stroke-width='6'/>
+      <path d='M-19 7H2V16H-19ZM9 22V7H19V22Z' fill='#fff'/>
+      """
+  }
+
+  "<g class='building' stroke='{ink}' stroke-width='2' stroke-linejoin='round'>{picture}</g>"
+}
+
+pub fn caption(words: Str) -> Html {
+  "<text font-size='14' font-weight='bold' text-anchor='middle' fill='{ink}'>{words}</text>"
+}

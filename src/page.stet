@@ -1,0 +1,43 @@
+// What the sheet and the key have in common. A page fits on both A4 and US Letter paper.
+import markup
+import ./art
+import ./puzzle { Puzzle }
+
+pub table Type | size: Int | weight: Str {
+  title        | 36        | "bold"
+  heading      | 19        | "bold"
+  body         | 16        | "normal"
+  small        | 14        | "normal"
+}
+
+// Sets lines of text, with the first one's baseline at y.
+pub fn lines(x: Int, y: Int, style: Type, texts: [Text]) -> List<Html> {
+  List.filled_by(texts.size, index => {
+    baseline = y + index * (style.size * 4 / 3)
+    line: Html = "<text x='{x}' y='{baseline}' font-size='{style.size}' font-weight='{style.weight}'>{texts[index]}</text>\n"
+    line
+  })
+}
+
+// Joins words as in "A, B and C".
+pub fn listed(words: [Text]) -> Text {
+  last = words.last() else return ""
+  if words.size == 1 { last } else { "{words[..words.size - 1].join(", ")} and {last}" }
+}
+
+pub fn document(puzzle: Puzzle, title: Str, body: Html) -> Text {
+  name = "Puzzle {puzzle.seed}, {puzzle.level.name}"
+  svg: Html = """
+    <svg xmlns='http://www.w3.org/2000/svg' width='190mm' height='254mm' viewBox='0 0 800 1070'
+     font-family='Helvetica, Arial, sans-serif' fill='{art.ink}'>
+    <title>{title}: {name}</title>
+    <rect width='800' height='1070' fill='#fff'/>
+    {lines(20, 52, :title, [title])}
+    <text x='780' y='52' font-size='14' text-anchor='end'>{name}</text>
+    <path d='M20 68H780' stroke='{art.water}' stroke-width='4'/>
+    {body}
+    </svg>
+
+    """
+  svg.xml()
+}

@@ -1,0 +1,52 @@
+// The page that a visitor takes home.
+import markup
+import ./art
+import ./map { Frame, Point }
+import ./page
+import ./puzzle { Puzzle }
+
+pub fn svg(puzzle: Puzzle) -> Text {
+  count = puzzle.level.answer_size()
+  story = page.lines(20, 97, :body, [
+    "A water main has burst! Close as few valves as you can, so that no water can get from a reservoir",
+    "to the burst. But take care: every named building must still get water from a reservoir.",
+    "Water flows either way along a pipe, and only a closed valve stops it.",
+  ])
+  town = map.draw(puzzle.town, Frame { x: 20, y: 156, width: 760, height: 676 })
+  page.document(puzzle, "Shut Off the Leak", "{story}{town}{legend()}{answer_blanks(count)}")
+}
+
+fn legend() -> List<Html> {
+  across = map.pipe("M -29 0 L 29 0", map.plain_pipe)
+  down = map.pipe("M 0 -32 L 0 22", map.plain_pipe)
+  hop = map.hop(Point { x: 0, y: 0 }, 29, map.plain_pipe)
+  [
+    legend_entry(0, "{across}{art.burst()}", ["The burst.", "Make it run dry."]),
+    legend_entry(1, "{across}{art.valve("A")}", ["A valve, which", "you may close."]),
+    legend_entry(2, "{across}{down}{art.junction()}", ["A dot: these", "pipes join."]),
+    legend_entry(3, "{down}{hop}", ["A hop: these", "do not join."]),
+  ]
+}
+
+fn legend_entry(index: Int, picture: Html, words: [Text]) -> Html {
+  x = 58 + 196 * index
+  capped: Html = "<g stroke-linecap='square'>{picture}</g>"
+  "{art.placed(x, 888, capped)}{page.lines(x + 44, 884, :small, words)}"
+}
+
+fn answer_blanks(count: Size) -> Html {
+  blanks = List.filled_by(count, index => {
+    art.placed(
+      732 - 66 * index,
+      996,
+      "<circle r='27' fill='#fff' stroke='{art.ink}' stroke-width='2.5'/>",
+    )
+  })
+
+  """
+    <rect x='20' y='944' width='760' height='104' rx='18' fill='#e6f2fb'/>
+    {page.lines(44, 988, :heading, ["It can be done with just {count} valves."])}
+    {page.lines(44, 1015, :body, ["Only one set of {count} works. Write its letters here."])}
+    {blanks}
+    """
+}
