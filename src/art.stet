@@ -5,13 +5,19 @@ import ./town { Building }
 pub const ink = "#22303c"
 pub const ground = "#f7f4ea"
 pub const water = "#1c8be0"
-pub const alarm = "#d7301f"
+pub const alarm = "#c42818"
+
+// The key's two colors differ in lightness, so that they still work when it's printed in gray.
+pub const wet_pipe = "#1579d0"
+pub const dry_pipe = "#fff1cf"
+pub const plain_pipe = "#a9d3f0"
+pub const leak_path = "#ffab2e"
 
 pub fn placed(x: Int, y: Int, picture: Html) -> Html {
   "<g transform='translate({x} {y})'>{picture}</g>\n"
 }
 
-pub fn junction() -> Html { "<circle class='junction' r='9' fill='{ink}'/>" }
+pub fn junction() -> Html { "<circle class='junction' r='10' fill='{ink}'/>" }
 
 pub fn valve(letter: Str) -> Html {
   """
@@ -20,12 +26,25 @@ pub fn valve(letter: Str) -> Html {
     """
 }
 
+pub fn closed_valve(letter: Str) -> Html {
+  """
+    <g class='valve closed'><rect x='-16' y='-16' width='32' height='32' rx='5' fill='{alarm}' stroke='{ink}' stroke-width='2'/>
+    <text y='8' font-size='23' font-weight='bold' text-anchor='middle' fill='#fff'>{letter}</text></g>
+    """
+}
+
+const star = "M0-20 6-12 18-19 13-6 21 0 12 6 19 18 6 13 0 21-6 12-18 19-13 6-21 0-12-6-19-18-6-13Z"
+
 pub fn burst() -> Html {
   """
     <g class='burst' stroke='{ink}' stroke-width='2' stroke-linejoin='round'>
-    <path d='M0-20 6-12 18-19 13-6 21 0 12 6 19 18 6 13 0 21-6 12-18 19-13 6-21 0-12-6-19-18-6-13Z' fill='#ffcf33'/>
+    <path d='{star}' fill='#ffcf33'/>
     <path d='M0-11C4-5 7-2 7 3A7 7 0 0 1-7 3C-7-2-4-5 0-11Z' fill='{water}'/></g>
     """
+}
+
+pub fn dry_burst() -> Html {
+  "<path class='burst' d='{star}' fill='{dry_pipe}' stroke='{ink}' stroke-width='2' stroke-linejoin='round'/>"
 }
 
 pub fn reservoir() -> Html {
@@ -70,4 +89,27 @@ pub fn building(kind: Building) -> Html {
 
 pub fn caption(words: Str) -> Html {
   "<text font-size='14' font-weight='bold' text-anchor='middle' fill='{ink}'>{words}</text>"
+}
+
+// A tick for a building that has water, or a cross for one that hasn't.
+pub fn supply_badge(is_wet: Bool) -> Html {
+  if is_wet {
+    """
+      <g class='supplied'><circle r='10' fill='#24843f' stroke='#fff' stroke-width='2'/>
+      <path d='M-5 0-1 4 5-4' fill='none' stroke='#fff' stroke-width='3'/></g>
+      """
+  } else {
+    """
+      <g class='cut-off'><circle r='17' fill='{alarm}' stroke='#fff' stroke-width='3'/>
+      <path d='M-8-8 8 8M-8 8 8-8' stroke='#fff' stroke-width='5'/></g>
+      """
+  }
+}
+
+pub fn arrow(degrees: Int) -> Html {
+  "<path d='M-9-13 13 0-9 13Z' transform='rotate({degrees})' fill='#fff' stroke='{ink}' stroke-width='3' stroke-linejoin='round'/>"
+}
+
+pub fn leak_band(path: Str) -> Html {
+  "<path d='{path}' fill='none' stroke='{leak_path}' stroke-width='36' stroke-linejoin='round'/>"
 }

@@ -14,6 +14,14 @@ test "prints a sheet, or saves the same one" with scenarios {
   })
 }
 
+test "--key prints the same puzzle's key" with scenarios {
+  set_time_limit(120s)
+  with_tool(() => {
+    expect run_command("1 -l easy --key")
+      == CommandResult { stdout: key.svg(puzzle.make(1, :easy)) }
+  })
+}
+
 test "a wrong command line exits with 2, and prints no page" with scenarios {
   with_tool(() => {
     result = run_command(each("", "x", "1.5", "1 2", "1 --level huge", "9223372036854775808"))

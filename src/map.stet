@@ -1,6 +1,7 @@
 // Draws a town's mains, valves and landmarks.
 import markup
 import ./art
+import ./network { Flow }
 import ./town { Main, Spot, Town }
 
 pub const block = 80
@@ -38,35 +39,33 @@ pub fn letter(town: Town, valve: Size) -> Str {
 }
 
 // The pipe from a spot to the middles of its mains. No piece has a valve partway along it.
-data Piece { path: Text }
+data Piece { path: Text, place: Size }
 
 fn pieces_at(town: Town, spot: Spot) -> List<Piece> {
   center = position(spot)
   ends = town.mains_at(spot).map(main => middle(main))
+  place = town.place(spot)
   if town.site(spot) is :crossing {
-    return [
-      Piece { path: "M {center.x} {center.y - half_block} L {center.x} {center.y + half_block}" },
-    ]
+    Point { x, y } = center
+    return [Piece { path: "M {x} {y - half_block} L {x} {y + half_block}", place }]
   }
 
   // A bend is rounded, so that only a junction has a corner.
   if ends is [a, b] {
     bend = "L {halfway(a, center)} Q {center} {halfway(b, center)}"
-    return [Piece { path: "M {a} {bend} L {b}" }]
+    return [Piece { path: "M {a} {bend} L {b}", place }]
   }
 
-  ends.map(end => Piece { path: "M {center} L {end}" })
+  ends.map(end => Piece { path: "M {center} L {end}", place })
 }
 
 fn halfway(a: Point, b: Point) -> Point { Point { x: (a.x + b.x) / 2, y: (a.y + b.y) / 2 } }
 
-pub const plain_pipe = "#a9d3f0"
-
 fn casing(path: Str) -> Html { "<path d='{path}' stroke='{art.ink}' stroke-width='11'/>\n" }
 
-// A square cap hides the seam between one piece and the next.
+// A round cap hides the seam between one piece and the next.
 fn bore(path: Str, color: Str) -> Html {
-  "<path class='pipe' d='{path}' stroke='{color}' stroke-width='7' stroke-linecap='square'/>\n"
+  "<path class='pipe' d='{path}' stroke='{color}' stroke-width='7' stroke-linecap='round'/>\n"
 }
 
 pub fn pipe(path: Str, color: Str) -> Html {
@@ -82,24 +81,42 @@ pub fn hop(center: Point, reach: Int, color: Str) -> Html {
   "{clearing}{pipe("M {x - reach} {y} L {x - 17} {y} {arch} L {x + reach} {y}", color)}"
 }
 
-fn pipework(town: Town) -> Html {
-  pieces = town.spots().flat_map(spot => pieces_at(town, spot))
+// What a map shows. The sheet's has no flow, so that it gives nothing away.
+data Scene { town: Town, closed: List<Size> = [], flow: Flow? = none }
+
+fn Scene.color(self, place: Size) -> Str {
+  flow = @flow else return art.plain_pipe
+  if flow.is_wet(place) { art.wet_pipe } else { art.dry_pipe }
+}
+
+fn Scene.is_dry(self, spot: Spot) -> Bool {
+  @flow is some(flow) and not flow.is_wet(@town.place(spot))
+}
+
+fn Scene.pipework(self) -> Html {
+  pieces = @town.spots().flat_map(spot => pieces_at(@town, spot))
   casings = pieces.map(piece => casing(piece.path))
-  bores = pieces.map(piece => bore(piece.path, plain_pipe))
-  hops = town
-    .spots_with(site => site is :crossing)
-    .map(spot => hop(position(spot), half_block, plain_pipe))
+  bores = pieces.map(piece => bore(piece.path, @color(piece.place)))
+  crossings = @town.spots_with(site => site is :crossing)
+  hops = crossings.map(spot => hop(position(spot), half_block, @color(@town.hop_place(spot))))
   "<g fill='none' stroke-linejoin='round'>\n{casings}{bores}{hops}</g>\n"
 }
 
-fn site_picture(town: Town, spot: Spot) -> Html {
-  match town.site(spot) {
-    :street if town.mains_at(spot).size > 2 => placed(position(spot), art.junction())
+fn Scene.site(self, spot: Spot) -> Html {
+  center = position(spot)
+  match @town.site(spot) {
+    :street if @town.mains_at(spot).size > 2 => placed(center, art.junction())
     :street | :crossing => ""
-    :burst => placed(position(spot), art.burst())
-    :reservoir => landmark(town, spot, art.reservoir(), "Reservoir")
-    :building(kind) => landmark(town, spot, art.building(kind), kind.title)
+    :burst => placed(center, if @is_dry(spot) { art.dry_burst() } else { art.burst() })
+    :reservoir => landmark(@town, spot, art.reservoir(), "Reservoir")
+    :building(kind) => "{landmark(@town, spot, art.building(kind), kind.title)}{@badge(spot)}"
   }
+}
+
+fn Scene.badge(self, spot: Spot) -> Html {
+  if @flow is none { return "" }
+  Point { x, y } = position(spot)
+  art.placed(x + 29, y - 12, art.supply_badge(not @is_dry(spot)))
 }
 
 // The name goes below the picture, unless the spur is in the way.
@@ -109,22 +126,50 @@ fn landmark(town: Town, spot: Spot, picture: Html, name: Str) -> Html {
   "{placed(center, picture)}{art.placed(center.x, center.y + drop, art.caption(name))}"
 }
 
-fn valves(town: Town) -> List<Html> {
-  town.network()
-    .valves()
-    .map(valve => placed(middle(town.mains[valve]), art.valve(letter(town, valve))))
+fn Scene.valve(self, valve: Size) -> Html {
+  name = letter(@town, valve)
+  picture = if @closed.has(valve) { art.closed_valve(name) } else { art.valve(name) }
+  placed(middle(@town.mains[valve]), picture)
+}
+
+// If water still gets to the burst, returns a band to lay under its path, and arrows to go on top.
+fn Scene.leak(self) -> (Html, List<Html>) {
+  var spot = @town.burst(), arrows = List<Html>()
+  flow = @flow else return ("", arrows)
+  if @is_dry(spot) { return ("", arrows) }
+
+  var path = "M {position(spot)}"
+  for index in @town.network().trace(flow, @town.place(spot)) {
+    main = @town.mains[index]
+    heading = (if main.runs_east() { 0 } else { 90 }) + (if spot == main.to { 0 } else { 180 })
+    has_room = not main.has_valve and not @town.is_spur(main)
+    if has_room { arrows.push(placed(middle(main), art.arrow(heading))) }
+    spot = if spot == main.to { main.from } else { main.to }
+    path.add(" L {position(spot)}")
+  }
+
+  ("<g class='leak'>{art.leak_band(path)}</g>\n", arrows)
 }
 
 // Where a map goes on a page.
 pub data Frame { x: Int, y: Int, width: Int, height: Int }
 
-pub fn draw(town: Town, frame: Frame) -> Html {
-  corner = position(Spot { column: town.columns - 1, row: town.rows - 1 })
+fn Scene.draw(self, frame: Frame) -> Html {
+  corner = position(Spot { column: @town.columns - 1, row: @town.rows - 1 })
   (width, height) = (corner.x + margin, corner.y + margin)
-  sites = town.spots().map(spot => site_picture(town, spot))
+  (band, arrows) = @leak()
+  sites = @town.spots().map(spot => @site(spot))
+  valves = @town.network().valves().map(valve => @valve(valve))
   """
     <svg class='map' x='{frame.x}' y='{frame.y}' width='{frame.width}' height='{frame.height}' viewBox='0 0 {width} {height}'>
     <rect x='1' y='1' width='{width - 2}' height='{height - 2}' rx='18' fill='{art.ground}' stroke='#d9d3bf' stroke-width='2'/>
-    {pipework(town)}{sites}{valves(town)}</svg>
+    {band}{@pipework()}{sites}{arrows}{valves}</svg>
     """
+}
+
+pub fn unsolved(town: Town, frame: Frame) -> Html { Scene { town }.draw(frame) }
+
+// Shows where the water is once these valves are closed.
+pub fn with_closed(town: Town, closed: [Size], frame: Frame) -> Html {
+  Scene { town, closed, flow: town.network().flow(closed) }.draw(frame)
 }

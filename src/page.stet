@@ -19,6 +19,11 @@ pub fn lines(x: Int, y: Int, style: Type, texts: [Text]) -> List<Html> {
   })
 }
 
+// A legend's pipes have loose ends, which this caps.
+pub fn legend_picture(x: Int, y: Int, picture: Html) -> Html {
+  art.placed(x, y, "<g stroke-linecap='round'>{picture}</g>")
+}
+
 // Joins words as in "A, B and C".
 pub fn listed(words: [Text]) -> Text {
   last = words.last() else return ""

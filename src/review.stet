@@ -121,8 +121,7 @@ fn dries_a_building(network: Network, closed: [Size]) -> Bool {
 fn has_split_crossing(town: Town, network: Network, answer: [Size]) -> Bool {
   flow = network.flow(answer)
   town.spots_with(site => site is :crossing).any(spot => {
-    wet_count = town.mains_at(spot).count(main => flow.is_wet(town.end_place(main, spot)))
-    wet_count == 2
+    flow.is_wet(town.place(spot)) != flow.is_wet(town.hop_place(spot))
   })
 }
 

@@ -12,14 +12,14 @@ pub fn svg(puzzle: Puzzle) -> Text {
     "to the burst. But take care: every named building must still get water from a reservoir.",
     "Water flows either way along a pipe, and only a closed valve stops it.",
   ])
-  town = map.draw(puzzle.town, Frame { x: 20, y: 156, width: 760, height: 676 })
+  town = map.unsolved(puzzle.town, Frame { x: 20, y: 156, width: 760, height: 676 })
   page.document(puzzle, "Shut Off the Leak", "{story}{town}{legend()}{answer_blanks(count)}")
 }
 
 fn legend() -> List<Html> {
-  across = map.pipe("M -29 0 L 29 0", map.plain_pipe)
-  down = map.pipe("M 0 -32 L 0 22", map.plain_pipe)
-  hop = map.hop(Point { x: 0, y: 0 }, 29, map.plain_pipe)
+  across = map.pipe("M -29 0 L 29 0", art.plain_pipe)
+  down = map.pipe("M 0 -32 L 0 22", art.plain_pipe)
+  hop = map.hop(Point { x: 0, y: 0 }, 29, art.plain_pipe)
   [
     legend_entry(0, "{across}{art.burst()}", ["The burst.", "Make it run dry."]),
     legend_entry(1, "{across}{art.valve("A")}", ["A valve, which", "you may close."]),
@@ -30,8 +30,7 @@ fn legend() -> List<Html> {
 
 fn legend_entry(index: Int, picture: Html, words: [Text]) -> Html {
   x = 58 + 196 * index
-  capped: Html = "<g stroke-linecap='square'>{picture}</g>"
-  "{art.placed(x, 888, capped)}{page.lines(x + 44, 884, :small, words)}"
+  "{page.legend_picture(x, 888, picture)}{page.lines(x + 44, 884, :small, words)}"
 }
 
 fn answer_blanks(count: Size) -> Html {

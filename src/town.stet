@@ -92,9 +92,11 @@ pub fn Town.is_spur(self, main: Main) -> Bool {
 // Returns a spot's place in the network. At a crossing, that's the main that goes under.
 pub fn Town.place(self, spot: Spot) -> Size { 2 * @index(spot) }
 
-// Returns the place where one end of a main is. A hop has a place of its own.
+pub fn Town.hop_place(self, crossing: Spot) -> Size { @place(crossing) + 1 }
+
+// Returns the place where one end of a main is.
 pub fn Town.end_place(self, main: Main, end: Spot) -> Size {
-  if @site(end) is :crossing and main.runs_east() { @place(end) + 1 } else { @place(end) }
+  if @site(end) is :crossing and main.runs_east() { @hop_place(end) } else { @place(end) }
 }
 
 // The network's pipes are the town's mains, in the same order.

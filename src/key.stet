@@ -1,0 +1,85 @@
+// The answer, and two ways to go wrong.
+import markup
+import ./art
+import ./map { Frame }
+import ./page
+import ./puzzle { Puzzle }
+import ./town { Town }
+
+pub fn svg(puzzle: Puzzle) -> Text {
+  page.document(
+    puzzle,
+    "Shut Off the Leak: Key",
+    "{answer(puzzle)}{nearest(puzzle)}{shortcut(puzzle)}",
+  )
+}
+
+fn named(town: Town, valves: [Size]) -> Text {
+  page.listed(valves.map(valve => "{map.letter(town, valve)}").sorted())
+}
+
+fn answer(puzzle: Puzzle) -> Html {
+  closed = puzzle.findings.answer
+  heading = page.lines(20, 101, :heading, ["The answer: close {named(puzzle.town, closed)}"])
+  town = map.with_closed(puzzle.town, closed, Frame { x: 20, y: 114, width: 548, height: 488 })
+  reason = page.lines(588, 140, :body, [
+    "The burst runs dry, and",
+    "every named building",
+    "still has water.",
+    "",
+    "No smaller set works,",
+    "and no other set of {closed.size}.",
+  ])
+  "{heading}{town}{reason}{legend()}"
+}
+
+fn legend() -> List<Html> {
+  stub = "M -20 0 L 20 0"
+  entries: List<(Html, Text)> = [
+    (map.pipe(stub, art.wet_pipe), "Wet pipe"),
+    (map.pipe(stub, art.dry_pipe), "Dry pipe"),
+    (art.closed_valve(""), "Closed valve"),
+    (art.valve(""), "Open valve"),
+    (art.supply_badge(true), "Has water"),
+    (art.supply_badge(false), "Has no water"),
+    ("{art.leak_band("M -7 0 L 7 0")}{art.arrow(0)}", "Path to the burst"),
+  ]
+  List.filled_by(entries.size, index => {
+    (picture, words) = entries[index]
+    y = 300 + 45 * index
+    entry: Html = "{page.legend_picture(612, y, picture)}{page.lines(648, y + 5, :body, [words])}"
+    entry
+  })
+}
+
+fn nearest(puzzle: Puzzle) -> Html {
+  closed = puzzle.findings.nearest
+  fence = puzzle.findings.fence
+  missed = fence.filter(valve => not closed.has(valve))
+  mistake(20, puzzle.town, closed, "Why not the nearest valves?", [
+    "Close {named(puzzle.town, closed)}, and the water still finds",
+    "a way in: follow the arrows. Closing {named(puzzle.town, missed)} too",
+    "would stop it, but that makes {fence.size} valves, not {closed.size}.",
+  ])
+}
+
+fn shortcut(puzzle: Puzzle) -> Html {
+  town = puzzle.town
+  closed = puzzle.findings.shortcut
+  flow = town.network().flow(closed)
+  cut_off = town.spots().filter_map(spot => {
+    :building(kind) = town.site(spot) else return none
+    if flow.is_wet(town.place(spot)) { none } else { kind.title.lower_ascii() }
+  })
+
+  mistake(408, town, closed, "Why mind the buildings?", [
+    "Close {named(town, closed)}, and the burst runs dry.",
+    "But there's no water left for the",
+    "{page.listed(cut_off)}.",
+  ])
+}
+
+fn mistake(x: Int, town: Town, closed: [Size], title: Str, reason: [Text]) -> Html {
+  picture = map.with_closed(town, closed, Frame { x, y: 654, width: 372, height: 332 })
+  "{page.lines(x, 642, :heading, [title])}{picture}{page.lines(x, 1008, :body, reason)}"
+}
