@@ -21,7 +21,7 @@ fn named(town: Town, valves: [Size]) -> Text {
 fn answer(puzzle: Puzzle) -> Html {
   closed = puzzle.findings.answer
   heading = page.lines(20, 101, :heading, ["The answer: close {named(puzzle.town, closed)}"])
-  town = map.with_closed(puzzle.town, closed, Frame { x: 20, y: 114, width: 548, height: 488 })
+  town = map.with_closed(puzzle, closed, Frame { x: 20, y: 114, width: 548, height: 488 })
   reason = page.lines(588, 140, :body, [
     "The burst runs dry, and",
     "every named building",
@@ -56,7 +56,7 @@ fn nearest(puzzle: Puzzle) -> Html {
   closed = puzzle.findings.nearest
   fence = puzzle.findings.fence
   missed = fence.filter(valve => not closed.has(valve))
-  mistake(20, puzzle.town, closed, "Why not the nearest valves?", [
+  mistake(20, puzzle, closed, "Why not the nearest valves?", [
     "Close {named(puzzle.town, closed)}, and the water still finds",
     "a way in: follow the arrows. Closing {named(puzzle.town, missed)} too",
     "would stop it, but that makes {fence.size} valves, not {closed.size}.",
@@ -72,14 +72,14 @@ fn shortcut(puzzle: Puzzle) -> Html {
     if flow.is_wet(town.place(spot)) { none } else { kind.title.lower_ascii() }
   })
 
-  mistake(408, town, closed, "Why mind the buildings?", [
+  mistake(408, puzzle, closed, "Why mind the buildings?", [
     "Close {named(town, closed)}, and the burst runs dry.",
-    "But there's no water left for the",
-    "{page.listed(cut_off)}.",
+    "But that also cuts off the water to",
+    "the {page.listed(cut_off)}.",
   ])
 }
 
-fn mistake(x: Int, town: Town, closed: [Size], title: Str, reason: [Text]) -> Html {
-  picture = map.with_closed(town, closed, Frame { x, y: 654, width: 372, height: 332 })
+fn mistake(x: Int, puzzle: Puzzle, closed: [Size], title: Str, reason: [Text]) -> Html {
+  picture = map.with_closed(puzzle, closed, Frame { x, y: 654, width: 372, height: 332 })
   "{page.lines(x, 642, :heading, [title])}{picture}{page.lines(x, 1008, :body, reason)}"
 }

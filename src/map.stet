@@ -2,9 +2,11 @@
 import markup
 import ./art
 import ./network { Flow }
+import ./puzzle { Puzzle }
+import ./scenery
 import ./town { Main, Spot, Town }
 
-pub const block = 80
+const block = 80
 const half_block = block / 2
 const margin = 56
 
@@ -17,7 +19,7 @@ Point is Shown {
   fn text(self) -> Text { "{@x} {@y}" }
 }
 
-pub fn position(spot: Spot) -> Point {
+fn position(spot: Spot) -> Point {
   Point { x: margin + block * spot.column, y: margin + block * spot.row }
 }
 
@@ -82,7 +84,7 @@ pub fn hop(center: Point, reach: Int, color: Str) -> Html {
 }
 
 // What a map shows. The sheet's has no flow, so that it gives nothing away.
-data Scene { town: Town, closed: List<Size> = [], flow: Flow? = none }
+data Scene { town: Town, seed: Int, closed: List<Size> = [], flow: Flow? = none }
 
 fn Scene.color(self, place: Size) -> Str {
   flow = @flow else return art.plain_pipe
@@ -91,6 +93,13 @@ fn Scene.color(self, place: Size) -> Str {
 
 fn Scene.is_dry(self, spot: Spot) -> Bool {
   @flow is some(flow) and not flow.is_wet(@town.place(spot))
+}
+
+fn Scene.scenery(self) -> List<Html> {
+  scenery.blocks(@town, @seed).map(((spot, picture)) => {
+    corner = position(spot)
+    art.placed(corner.x + half_block, corner.y + half_block, picture)
+  })
 }
 
 fn Scene.pipework(self) -> Html {
@@ -163,13 +172,16 @@ fn Scene.draw(self, frame: Frame) -> Html {
   """
     <svg class='map' x='{frame.x}' y='{frame.y}' width='{frame.width}' height='{frame.height}' viewBox='0 0 {width} {height}'>
     <rect x='1' y='1' width='{width - 2}' height='{height - 2}' rx='18' fill='{art.ground}' stroke='#d9d3bf' stroke-width='2'/>
-    {band}{@pipework()}{sites}{arrows}{valves}</svg>
+    {@scenery()}{band}{@pipework()}{sites}{arrows}{valves}</svg>
     """
 }
 
-pub fn unsolved(town: Town, frame: Frame) -> Html { Scene { town }.draw(frame) }
+pub fn unsolved(puzzle: Puzzle, frame: Frame) -> Html {
+  Scene { town: puzzle.town, seed: puzzle.seed }.draw(frame)
+}
 
 // Shows where the water is once these valves are closed.
-pub fn with_closed(town: Town, closed: [Size], frame: Frame) -> Html {
-  Scene { town, closed, flow: town.network().flow(closed) }.draw(frame)
+pub fn with_closed(puzzle: Puzzle, closed: [Size], frame: Frame) -> Html {
+  flow = puzzle.town.network().flow(closed)
+  Scene { town: puzzle.town, seed: puzzle.seed, closed, flow }.draw(frame)
 }

@@ -12,7 +12,7 @@ pub fn svg(puzzle: Puzzle) -> Text {
     "to the burst. But take care: every named building must still get water from a reservoir.",
     "Water flows either way along a pipe, and only a closed valve stops it.",
   ])
-  town = map.unsolved(puzzle.town, Frame { x: 20, y: 156, width: 760, height: 676 })
+  town = map.unsolved(puzzle, Frame { x: 20, y: 156, width: 760, height: 676 })
   page.document(puzzle, "Shut Off the Leak", "{story}{town}{legend()}{answer_blanks(count)}")
 }
 
