@@ -1,42 +1,141 @@
 // Finds the smallest sets of valves that dry the burst and leave every marked building wet.
-import ./network { Network }
+import ./network { Network, path_supplies }
+
+// Whether closing just these valves does what the puzzle asks.
+pub spec fn works(network: Network, closed: [Size]) -> Bool {
+  are_valves(network, closed)
+    and not network.is_supplied(closed, network.burst)
+    and every building in network.buildings { network.is_supplied(closed, building) }
+}
+
+spec fn are_valves(network: Network, closed: [Size]) -> Bool {
+  every valve in closed {
+    valve < network.pipes.size and network.pipes[valve].has_valve
+  }
+}
+
+pub spec fn includes(set: [Size], part: [Size]) -> Bool {
+  every valve in part { set.has(valve) }
+}
+
+// How many of a set's valves aren't closed yet.
+spec fn left(set: [Size], closed: [Size]) -> Int { set.count(valve => not closed.has(valve)) }
+
+// Whether `search` has to find this set, or a part of it that works too.
+spec fn is_sought(
+  network: Network,
+  set: [Size],
+  closed: [Size],
+  kept_open: [Size],
+  spare: Int,
+) -> Bool {
+  works(network, set)
+    and includes(set, closed)
+    and left(set, closed) <= spare
+    and every valve in kept_open { not set.has(valve) }
+}
+
+// Whether one of the sets found is a part of this one, and leaves out few enough of its valves.
+spec fn is_covered(found: [List<Size>], set: [Size], size: Int) -> Bool {
+  any part in found { includes(set, part) and part.size + left(set, part) <= size }
+}
 
 // Returns all the smallest sets that work, or no sets if it would take more than `limit` valves.
 pub fn smallest_sets(network: Network, limit: Size) -> List<List<Size>> {
-  for size in 0..=limit {
-    var found = List<List<Size>>()
-    search(network, [], [], size, edit found)
+  claim every set in result { works(network, set) and set.size <= limit }
+  claim every other: [Size] {
+    if works(network, other) and other.size <= limit { not result.is_empty() }
+  }
+
+  claim every other: [Size] {
+    if works(network, other) {
+      every set in result {
+        set.size <= other.size
+          and if set.size == other.size {
+            any same in result { includes(other, same) and includes(same, other) }
+          }
+      }
+    }
+  }
+
+  for size in 0..limit + 1 {
+    invariant every other: [Size] {
+      if works(network, other) { other.size >= size }
+    }
+
+    found = search(network, [], [], size)
     if not found.is_empty() { return found }
   }
 
   []
 }
 
-// Adds to `found` the ways to finish `closed` with up to `spare` more valves, none of them from
+// Returns the ways to finish `closed` with up to `spare` more valves, none of them from
 // `kept_open`. Any way has to block whichever path feeds the burst now, so only that path's valves
 // need trying. Once one has been tried it's kept open, so that no set is found twice.
-fn search(
-  network: Network,
-  closed: [Size],
-  kept_open: [Size],
-  spare: Size,
-  edit found: List<List<Size>>,
-) {
+fn search(network: Network, closed: [Size], kept_open: [Size], spare: Size) -> List<List<Size>> {
+  proved require are_valves(network, closed)
+  claim every set in result { works(network, set) and set.size <= closed.size + spare }
+  claim every set: [Size] {
+    if is_sought(network, set, closed, kept_open, spare) {
+      is_covered(result, set, closed.size + left(set, closed))
+    }
+  }
+
   flow = network.flow(closed)
 
   // Closing more valves never brings a building's water back.
-  if not network.buildings.all(place => flow.is_wet(place)) { return }
+  for building in network.buildings {
+    if not flow.is_wet(building) {
+      prove every set: [Size] {
+        if includes(set, closed) { not network.is_supplied(set, building) }
+      }
 
-  if not flow.is_wet(network.burst) {
-    found.push(copy closed)
-    return
+      return []
+    }
   }
 
-  if spare == 0 { return }
-  var tried = copy kept_open
-  for pipe in network.trace(flow, network.burst) {
+  if not flow.is_wet(network.burst) { return [copy closed] }
+
+  path = network.trace(flow, network.burst)
+  prove every set: [Size] {
+    if works(network, set) {
+      any pipe in path { set.has(pipe) and not closed.has(pipe) }
+    }
+  } by {
+    path_supplies(network, set, path, network.burst)
+  }
+
+  if spare == 0 { return [] }
+
+  var found = List<List<Size>>(), tried = copy kept_open
+  for done, pipe in path {
+    invariant every set in found { works(network, set) and set.size <= closed.size + spare }
+    invariant every set: [Size] {
+      if is_sought(network, set, closed, kept_open, spare) {
+        is_covered(found, set, closed.size + left(set, closed))
+          or (every valve in tried { not set.has(valve) }
+            and every valve in path[..done] { not set.has(valve) })
+      }
+    }
+
     if not network.pipes[pipe].has_valve or tried.has(pipe) { continue }
-    search(network, closed + [pipe], tried, spare - 1, edit found)
+    prove every set: [Size] {
+      if set.has(pipe) { left(set, closed + [pipe]) < left(set, closed) }
+    } by {
+      one_fewer_left(set, closed, pipe)
+    }
+
+    found += search(network, closed + [pipe], tried, spare - 1)
     tried.push(pipe)
   }
+
+  found
+}
+
+proof fn one_fewer_left(set: [Size], closed: [Size], valve: Size) {
+  require not closed.has(valve)
+  claim left(set, closed + [valve]) + Int(set.has(valve)) <= left(set, closed)
+
+  if set.size > 0 { one_fewer_left(set[..set.size - 1], closed, valve) }
 }
