@@ -165,6 +165,27 @@ pub proof fn path_supplies(network: Network, closed: [Size], path: [Size], place
     == network.is_open_path(closed, path, place)
 }
 
+// Which buildings are marked makes no difference to where the water goes.
+pub proof fn same_supply(a: Network, b: Network, closed: [Size], place: Size) {
+  require a.pipes == b.pipes, a.reservoirs == b.reservoirs
+  claim a.is_supplied(closed, place) == b.is_supplied(closed, place)
+
+  prove every trail: Trail {
+    a.is_open_path(closed, trail.pipes, place) == b.is_open_path(closed, trail.pipes, place)
+  } by {
+    same_paths(a, b, trail.pipes, place)
+  }
+}
+
+proof fn same_paths(a: Network, b: Network, path: [Size], place: Size) {
+  require a.pipes == b.pipes, a.reservoirs == b.reservoirs
+  claim a.is_path(path, place) == b.is_path(path, place)
+
+  if path.first() is some(first) and a.pipes.get(first) is some(pipe) {
+    same_paths(a, b, path[1..], pipe.other_end(place))
+  }
+}
+
 proof fn open_paths_are_wet(
   network: Network,
   closed: [Size],

@@ -12,6 +12,7 @@ pub type Puzzle {
   pub readonly town: Town,
   pub readonly findings: Findings,
 }
+  claim @findings.hold(@town.network(), @level.answer_size())
 
 pub type NoPuzzle {}
 
@@ -34,6 +35,8 @@ pub fn make(seed: Int, level: Level) -> Puzzle {
 
 // Makes one small change at a time, and keeps each that doesn't make the town worse.
 fn adjusted(take town: Town, level: Level, edit rng: Rng) -> (Town, Findings)? {
+  claim if result is some((made, findings)) { findings.hold(made.network(), level.answer_size()) }
+
   for _ in 0..level.valves() { town = try changes.add_valve(town, edit rng) }
 
   var least = Int.max_value(), idle = 0

@@ -1,7 +1,7 @@
 // Judges whether a town makes a good puzzle. Distances are in half blocks, since valves are halfway
 // along their mains.
 import ./level { Level }
-import ./network { Network }
+import ./network { Network, same_supply }
 import ./solver
 import ./town { Main, Spot, Town }
 
@@ -15,6 +15,7 @@ pub table Flaw          | weight: Size {
   nearest_too_far       | 100
   nearest_unclear       | 100
   nearest_on_one_side   | 100
+  nearest_stop_the_leak | 100
   answer_too_small      | 20
   answer_too_large      | 20
   answers_tie           | 6
@@ -31,12 +32,23 @@ pub data Findings {
   shortcut: List<Size>,  // No more than the answer has. They dry the burst, and a building too.
 }
 
+pub spec fn Findings.hold(self, network: Network, size: Size) -> Bool {
+  solver.is_only_answer(network, @answer)
+    and @answer.size == size
+    and @nearest.size == @answer.size
+    and network.is_supplied(@nearest, network.burst)
+    and not network.is_supplied(@shortcut, network.burst)
+    and any building in network.buildings { not network.is_supplied(@shortcut, building) }
+}
+
 pub type Verdict = good(Findings) | flawed(List<Flaw>)
 
 // A valve is near the burst if it's less than two blocks away. This is that distance, squared.
 const near_limit = 16
 
 pub fn review(town: Town, level: Level) -> Verdict {
+  claim if result is :good(findings) { findings.hold(town.network(), level.answer_size()) }
+
   network = town.network()
   size = level.answer_size()
   burst = town.burst()
@@ -56,16 +68,34 @@ pub fn review(town: Town, level: Level) -> Verdict {
   flaws += looks_flaws(nearest.map(valve => town.mains[valve]), town.mains[ranked[size]], burst)
   if not flaws.is_empty() { return :flawed(flaws) }
 
+  review_answer(town, network, nearest, fence)
+}
+
+// This is the costly half of a review, so it's only for towns that pass the other.
+fn review_answer(town: Town, network: Network, nearest: [Size], fence: [Size]) -> Verdict {
+  claim if result is :good(findings) { findings.hold(network, nearest.size) }
+
+  if not network.flow(nearest).is_wet(network.burst) { return :flawed([:nearest_stop_the_leak]) }
+
+  size = nearest.size
   answers = solver.smallest_sets(network, size)
   answer = answers.first() else return :flawed([:answer_too_large])
+  prove if answers.size == 1 { solver.is_only_answer(network, answer) }
+
+  var flaws = List<Flaw>()
   flaws.grow_by(size - answer.size, :answer_too_small)
   if answers.size > 1 { flaws.push(:answers_tie) }
   flaws.grow_by(max(2 - answer.count(valve => not fence.has(valve)), 0), :answer_is_obvious)
   if not has_split_crossing(town, network, answer) { flaws.push(:crossings_dont_matter) }
 
-  shortcuts = solver.smallest_sets(Network { ..network, buildings: [] }, size)
+  unmarked = Network { ..network, buildings: [] }
+  shortcuts = solver.smallest_sets(unmarked, size)
   shortcut = shortcuts.first_where(set => dries_a_building(network, set))
     else return :flawed(flaws + [Flaw.buildings_dont_matter])
+  prove not network.is_supplied(shortcut, network.burst) by {
+    same_supply(network, unmarked, shortcut, network.burst)
+  }
+
   if flaws.is_empty() {
     :good(Findings { answer, nearest, fence, shortcut })
   } else {
@@ -113,6 +143,8 @@ fn looks_flaws(nearest: [Main], runner_up: Main, burst: Spot) -> List<Flaw> {
 }
 
 fn dries_a_building(network: Network, closed: [Size]) -> Bool {
+  claim result == any building in network.buildings { not network.is_supplied(closed, building) }
+
   flow = network.flow(closed)
   network.buildings.any(place => not flow.is_wet(place))
 }

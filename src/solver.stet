@@ -18,6 +18,15 @@ pub spec fn includes(set: [Size], part: [Size]) -> Bool {
   every valve in part { set.has(valve) }
 }
 
+// The spec's promise: this set works, no smaller set does, and nor does any other of its size.
+pub spec fn is_only_answer(network: Network, answer: [Size]) -> Bool {
+  works(network, answer) and every other: [Size] {
+    if works(network, other) and other.size <= answer.size {
+      other.size == answer.size and includes(other, answer) and includes(answer, other)
+    }
+  }
+}
+
 // How many of a set's valves aren't closed yet.
 spec fn left(set: [Size], closed: [Size]) -> Int { set.count(valve => not closed.has(valve)) }
 
