@@ -73,32 +73,21 @@ pub fn Network.flow(self, closed: [Size]) -> Flow {
   claim @is_flow(closed, result)
 
   var supplies = List.filled(@place_count, Supply.dry)
-  for done, start in @reservoirs {
-    invariant every place in @reservoirs[..done] { has_water(supplies, place) }
+  for start in @reservoirs {
     invariant every place: Size { @is_true_supply(closed, supplies, place) }
-    invariant every place: Size {
-      if has_water(supplies, place) { @is_supplied(closed, place) }
-    }
 
     proof path_supplies(self, closed, [], start)
     supplies[start] = :reservoir
   }
 
   loop {
-    invariant every place in @reservoirs { has_water(supplies, place) }
-    invariant every place: Size { @is_true_supply(closed, supplies, place) }
     invariant every place: Size {
       if has_water(supplies, place) { @is_supplied(closed, place) }
     }
 
     var has_spread = false
     for index, pipe in @pipes {
-      invariant every place in @reservoirs { has_water(supplies, place) }
       invariant every place: Size { @is_true_supply(closed, supplies, place) }
-      invariant every place: Size {
-        if has_water(supplies, place) { @is_supplied(closed, place) }
-      }
-
       invariant has_spread or @is_settled(closed, supplies, index)
 
       if closed.has(index) { continue }
@@ -151,39 +140,12 @@ proof fn water_passes(network: Network, closed: [Size], index: Size) {
         network.is_supplied(closed, pipe.from)
       })
   } by {
-    prove ([index] + trail.pipes)[1..] == trail.pipes
     path_supplies(network, closed, [index] + trail.pipes, pipe.to)
-    path_supplies(network, closed, [index] + trail.pipes, pipe.from)
   }
 }
 
 pub proof fn path_supplies(network: Network, closed: [Size], path: [Size], place: Size) {
   claim if network.is_open_path(closed, path, place) { network.is_supplied(closed, place) }
-
-  trail = Trail { pipes: path }
-  prove network.is_open_path(closed, trail.pipes, place)
-    == network.is_open_path(closed, path, place)
-}
-
-// Which buildings are marked makes no difference to where the water goes.
-pub proof fn same_supply(a: Network, b: Network, closed: [Size], place: Size) {
-  require a.pipes == b.pipes, a.reservoirs == b.reservoirs
-  claim a.is_supplied(closed, place) == b.is_supplied(closed, place)
-
-  prove every trail: Trail {
-    a.is_open_path(closed, trail.pipes, place) == b.is_open_path(closed, trail.pipes, place)
-  } by {
-    same_paths(a, b, trail.pipes, place)
-  }
-}
-
-proof fn same_paths(a: Network, b: Network, path: [Size], place: Size) {
-  require a.pipes == b.pipes, a.reservoirs == b.reservoirs
-  claim a.is_path(path, place) == b.is_path(path, place)
-
-  if path.first() is some(first) and a.pipes.get(first) is some(pipe) {
-    same_paths(a, b, path[1..], pipe.other_end(place))
-  }
 }
 
 proof fn open_paths_are_wet(

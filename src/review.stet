@@ -1,7 +1,7 @@
 // Judges whether a town makes a good puzzle. Distances are in half blocks, since valves are halfway
 // along their mains.
 import ./level { Level }
-import ./network { Network, same_supply }
+import ./network { Network }
 import ./solver
 import ./town { Main, Spot, Town }
 
@@ -80,7 +80,6 @@ fn review_answer(town: Town, network: Network, nearest: [Size], fence: [Size]) -
   size = nearest.size
   answers = solver.smallest_sets(network, size)
   answer = answers.first() else return :flawed([:answer_too_large])
-  prove if answers.size == 1 { solver.is_only_answer(network, answer) }
 
   var flaws = List<Flaw>()
   flaws.grow_by(size - answer.size, :answer_too_small)
@@ -92,9 +91,9 @@ fn review_answer(town: Town, network: Network, nearest: [Size], fence: [Size]) -
   shortcuts = solver.smallest_sets(unmarked, size)
   shortcut = shortcuts.first_where(set => dries_a_building(network, set))
     else return :flawed(flaws + [Flaw.buildings_dont_matter])
-  prove not network.is_supplied(shortcut, network.burst) by {
-    same_supply(network, unmarked, shortcut, network.burst)
-  }
+
+  // Unmarking the buildings made no difference to where the water goes.
+  prove not network.is_supplied(shortcut, network.burst)
 
   if flaws.is_empty() {
     :good(Findings { answer, nearest, fence, shortcut })

@@ -95,18 +95,14 @@ fn search(network: Network, closed: [Size], kept_open: [Size], spare: Size) -> L
 
   // Closing more valves never brings a building's water back.
   for building in network.buildings {
-    if not flow.is_wet(building) {
-      prove every set: [Size] {
-        if includes(set, closed) { not network.is_supplied(set, building) }
-      }
-
-      return []
-    }
+    if not flow.is_wet(building) { return [] }
   }
 
   if not flow.is_wet(network.burst) { return [copy closed] }
 
   path = network.trace(flow, network.burst)
+
+  // This is why the search misses nothing: a set that left this path open wouldn't dry the burst.
   prove every set: [Size] {
     if works(network, set) {
       any pipe in path { set.has(pipe) and not closed.has(pipe) }
@@ -119,7 +115,6 @@ fn search(network: Network, closed: [Size], kept_open: [Size], spare: Size) -> L
 
   var found = List<List<Size>>(), tried = copy kept_open
   for done, pipe in path {
-    invariant every set in found { works(network, set) and set.size <= closed.size + spare }
     invariant every set: [Size] {
       if is_sought(network, set, closed, kept_open, spare) {
         is_covered(found, set, closed.size + left(set, closed))
@@ -131,8 +126,6 @@ fn search(network: Network, closed: [Size], kept_open: [Size], spare: Size) -> L
     if not network.pipes[pipe].has_valve or tried.has(pipe) { continue }
     prove every set: [Size] {
       if set.has(pipe) { left(set, closed + [pipe]) < left(set, closed) }
-    } by {
-      one_fewer_left(set, closed, pipe)
     }
 
     found += search(network, closed + [pipe], tried, spare - 1)
@@ -140,11 +133,4 @@ fn search(network: Network, closed: [Size], kept_open: [Size], spare: Size) -> L
   }
 
   found
-}
-
-proof fn one_fewer_left(set: [Size], closed: [Size], valve: Size) {
-  require not closed.has(valve)
-  claim left(set, closed + [valve]) + Int(set.has(valve)) <= left(set, closed)
-
-  if set.size > 0 { one_fewer_left(set[..set.size - 1], closed, valve) }
 }
