@@ -75,6 +75,16 @@ fn expect_closed_are_nearest(drawing: Drawing) {
   }
 }
 
+// A building's picture is followed by its name, and then by its tick or cross.
+fn dry_names(drawing: Drawing) -> List<Text> {
+  var names = List<Text>()
+  for index, symbol in drawing.symbols {
+    if symbol.class == "cut-off" { names.push(drawing.symbols[index - 1].label.lower_ascii()) }
+  }
+
+  names.sorted()
+}
+
 fn shapes(drawing: Drawing) -> List<(Point, Point)> {
   drawing.pieces.map(piece => (piece.start, piece.end))
 }
@@ -116,4 +126,6 @@ test "solving the sheet by trying every set gives the key's answer, and the key 
   expect zones.works(fence) and key_svg.contains("makes {fence.size} valves, not {count}.")
 
   expect short.leak.is_empty() and not short.points("cut-off").is_empty()
+  named_dry = reader.between(key_svg, ">the ", ".<").replace(" and ", ", ")
+  expect named_dry.split_text(", ").map(name => "{name}").sorted() == dry_names(short)
 }

@@ -7,7 +7,7 @@ pub data Piece { start: Point, end: Point, color: Text, is_hop: Bool }
 
 pub fn Piece.ends_at(self, point: Point) -> Bool { point == @start or point == @end }
 
-pub data Symbol { at: Point, class: Text, letter: Text }
+pub data Symbol { at: Point, class: Text, label: Text }
 
 pub data Drawing { pieces: List<Piece>, symbols: List<Symbol>, leak: List<Point> }
 
@@ -38,7 +38,7 @@ fn piece(source: Str) -> Piece {
 fn symbol(source: Str) -> Symbol {
   words = source.cut(')').0.words().list()
   label = source.cut_text("</text>").0.cut_last('>').1 else ""
-  Symbol { at: point(words[0], words[1]), class: between(source, "class='", "'"), letter: label }
+  Symbol { at: point(words[0], words[1]), class: between(source, "class='", "'"), label }
 }
 
 pub fn maps(svg: Str) -> List<Drawing> {
@@ -58,7 +58,7 @@ pub fn Drawing.points(self, class: Str) -> List<Point> {
 }
 
 pub fn Drawing.letters(self, valves: [Point]) -> List<Text> {
-  @symbols.filter(each => valves.has(each.at)).map(each => each.letter).sorted()
+  @symbols.filter(each => valves.has(each.at)).map(each => each.label).sorted()
 }
 
 // A zone is a group of pieces that join with no valve between them.
