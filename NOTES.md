@@ -17,3 +17,18 @@
 5. The picture is the puzzle: pipes that cross without joining can't be taken for pipes that join,
    and the key colors a pipe wet exactly when water reaches it.
 6. The same seed and level always give the same town, so a key printed later fits its sheet.
+
+## Other rules
+- "Nearest" is in a straight line on the paper. Each of the nearest valves is less than two blocks
+  from the burst, and the next valve is at least a quarter as far again as any of them.
+- The nearest valves seem to surround the burst: some lie to its north, south, east and west. Each
+  is the first valve on a way out of it, and there are only one or two such valves besides.
+- At least two of the answer's valves lie beyond that fence of first valves.
+- The buildings always matter: some set no larger than the answer dries the burst and a building.
+- A crossing always matters: with the answer closed, a wet pipe crosses a dry one.
+- Every main is on a loop, apart from the one that leads to each reservoir and building. That one
+  has no valve.
+- There's at most one valve between two junctions.
+- Valves are lettered in reading order, with no I or O.
+- A seed is any 64-bit whole number. A change to the layout, the adjusting or the solver's order can
+  change every seed's puzzle, and then sheets that are already printed need the old program.
