@@ -29,6 +29,8 @@
 - Every main is on a loop, apart from the one that leads to each reservoir and building. That one
   has no valve.
 - There's at most one valve between two junctions.
+- A hop arches to the north, unless there's a valve just north of it. Then it arches to the south,
+  so that the lower pipe shows on both sides.
 - Valves are lettered in reading order, with no I or O.
 - A seed is any 64-bit whole number. A change to the layout, the adjusting or the solver's order can
   change every seed's puzzle, and then sheets that are already printed need the old program.

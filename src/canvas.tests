@@ -72,6 +72,12 @@ pub fn Canvas.stripes(self, from: Point, to: Point) -> List<(Text, Int)> {
   colors.chunks_by(color => color).map(stripe => (stripe[0], Int(stripe.size)))
 }
 
+// Returns just the shapes near a point, which are quicker to look through.
+pub fn Canvas.around(self, point: Point, reach: Int) -> Canvas {
+  at = vec2(F64(point.0), F64(point.1))
+  Canvas { shapes: @shapes.filter(shape => shape.is_near(at, F64(reach))) }
+}
+
 fn Canvas.add(edit self, points: [Vector], style: Style) {
   outline = points.map(point => style.place(point))
   var low = outline[0], high = outline[0]

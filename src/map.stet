@@ -74,13 +74,23 @@ pub fn pipe(path: Str, color: Str) -> Html {
   "<g fill='none'>{casing(path)}{bore(path, color)}</g>"
 }
 
+pub type Bow = north | south
+
 // An east-west pipe that arches over a point, with a clear strip on each side of the arch.
-pub fn hop(center: Point, reach: Int, color: Str) -> Html {
+pub fn hop(center: Point, reach: Int, color: Str, bow: Bow = :north) -> Html {
   Point { x, y } = center
-  arch = "A 17 17 0 0 1 {x + 17} {y}"
+  arch = "A 17 17 0 0 {if bow is :north { 1 } else { 0 }} {x + 17} {y}"
   clearing: Html =
     "<path d='M {x - 17} {y} {arch}' fill='none' stroke='{art.ground}' stroke-width='19'/>"
   "{clearing}{pipe("M {x - reach} {y} L {x - 17} {y} {arch} L {x + reach} {y}", color)}"
+}
+
+// An arch would hide all of the lower pipe between itself and a valve, and the valve would seem to
+// stand on the hop. So it bows away from one. A main never has a valve on both sides of a crossing.
+fn bow_at(town: Town, crossing: Spot) -> Bow {
+  is_crowded =
+    town.mains.any(main => main.to == crossing and not main.runs_east() and main.has_valve)
+  if is_crowded { :south } else { :north }
 }
 
 // What a map shows. The sheet's has no flow, so that it gives nothing away.
@@ -107,7 +117,10 @@ fn Scene.pipework(self) -> Html {
   casings = pieces.map(piece => casing(piece.path))
   bores = pieces.map(piece => bore(piece.path, @color(piece.place)))
   crossings = @town.spots_with(site => site is :crossing)
-  hops = crossings.map(spot => hop(position(spot), half_block, @color(@town.hop_place(spot))))
+  hops = crossings.map(spot => {
+    hop(position(spot), half_block, @color(@town.hop_place(spot)), bow_at(@town, spot))
+  })
+
   "<g fill='none' stroke-linejoin='round'>\n{casings}{bores}{hops}</g>\n"
 }
 

@@ -1,0 +1,46 @@
+// What it takes for a crossing to be unmistakable, judged by the colors on the paper. The sizes are
+// in a map's units, of which a pipe is 11 wide.
+import ./art
+import ./canvas { Canvas, Point }
+
+// Checks the crossing at `center` between a north-south pipe of the color `under` and an east-west
+// one of the color `over`.
+pub fn expect_clear_hop(canvas: Canvas, center: Point, under: Str, over: Str) {
+  (x, y) = center
+  stripes = canvas.stripes((x, y - 32), (x, y + 32))
+  gap = stripes.find_where(((color, _)) => color == art.ground) else panic("a gap in the pipe")
+  expect gap >= 1 and gap + 5 < stripes.size
+
+  // The lower pipe is seen to come up to the hop and to leave it, with bare ground on each side.
+  seen = stripes[gap - 1..gap + 6]
+  expect seen.map(((color, _)) => "{color}")
+    == [under, art.ground, art.ink, over, art.ink, art.ground, under].map(color => "{color}")
+  expect seen[0].1 >= 5 and seen[1].1 >= 3 and seen[3].1 >= 5 and seen[5].1 >= 3 and seen[6].1 >= 5
+
+  // The upper one swerves by more than its own width.
+  top = (x, y - 32 + stripes[..gap + 2].sum(((_, length)) => length) + seen[3].1 / 2)
+  expect (top.1 - y).abs() > 11
+
+  // Its water runs unbroken from west to east, and none of its ink touches the lower pipe.
+  near = canvas.around(center, 32)
+  water = spread(near, center, top, color => color == over)
+  expect water.has((x - 22, y)) and water.has((x + 22, y))
+  inked = spread(near, center, top, color => color != art.ground)
+  expect inked.count(((column, _)) => column == x) == seen[2..5].sum(((_, length)) => length)
+}
+
+// Returns the points near `center` that join `start` through the wanted colors.
+fn spread(canvas: Canvas, center: Point, start: Point, is_wanted: fn(Str) -> Bool) -> Set<Point> {
+  var reached = Set.of([start]), pending: List<Point> = [start]
+  while pending.pop() is some((x, y)) {
+    for next in [(x - 1, y), (x + 1, y), (x, y - 1), (x, y + 1)] {
+      if (next.0 - center.0).abs() > 22 or (next.1 - center.1).abs() > 32 { continue }
+      if not reached.has(next) and is_wanted(canvas.color_at(next)) {
+        reached.add(next)
+        pending.push(next)
+      }
+    }
+  }
+
+  reached
+}
