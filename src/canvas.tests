@@ -20,9 +20,9 @@ data Style {
 // `low` and `high` are the corners of a box that holds all of the shape.
 data Shape { outline: List<Vector>, style: Style, low: Vector, high: Vector }
 
-pub data Label { at: Point, words: Text }
+data Label { at: Point, words: Text }
 
-pub type Canvas { shapes: List<Shape> = [], pub readonly labels: List<Label> = [] }
+pub type Canvas { shapes: List<Shape> = [], labels: List<Label> = [] }
 
 pub fn paint(svg: Str) -> Canvas {
   var canvas = Canvas {}, groups: List<Style> = [Style {}], svg_depth = 0
@@ -70,6 +70,12 @@ pub fn Canvas.stripes(self, from: Point, to: Point) -> List<(Text, Int)> {
   })
 
   colors.chunks_by(color => color).map(stripe => (stripe[0], Int(stripe.size)))
+}
+
+// Returns where the only line of text with these words starts.
+pub fn Canvas.find(self, words: Str) -> Point {
+  [label] = @labels.filter(each => each.words == words) else panic("one such line")
+  label.at
 }
 
 // Returns just the shapes near a point, which are quicker to look through.

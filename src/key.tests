@@ -1,5 +1,7 @@
 // These tests judge the two pages by what's drawn and written on them, and nothing else.
+import ./canvas { Canvas }
 import ./level { Level }
+import ./looks
 import ./puzzle
 import ./reader { Drawing, Point }
 import ./sheet
@@ -128,4 +130,25 @@ test "solving the sheet by trying every set gives the key's answer, and the key 
   expect short.leak.is_empty() and not short.points("cut-off").is_empty()
   named_dry = reader.between(key_svg, ">the ", ".<").replace(" and ", ", ")
   expect named_dry.split_text(", ").map(name => "{name}").sorted() == dry_names(short)
+}
+
+fn picture_beside(page: Canvas, words: Str) -> Point {
+  (x, y) = page.find(words)
+  (x - 36, y - 5)
+}
+
+test "each picture in the legend is what its words say" {
+  set_time_limit(120s)
+  paper = canvas.paint(svg(puzzle.make(1, :easy)))
+  wet = paper.color_at(picture_beside(paper, "Wet pipe"))
+  dry = paper.color_at(picture_beside(paper, "Dry pipe"))
+  expect wet == art.wet_pipe and looks.shade(wet) == :blue
+  expect dry == art.dry_pipe and looks.shade(dry) == :pale
+  expect looks.look(paper, picture_beside(paper, "Closed valve")) == :closed_valve
+  expect looks.look(paper, picture_beside(paper, "Open valve")) == :open_valve
+  expect looks.look(paper, picture_beside(paper, "Has water")) == :tick
+  expect looks.look(paper, picture_beside(paper, "Has no water")) == :cross
+
+  (x, y) = picture_beside(paper, "Path to the burst")
+  expect looks.arrow(paper, (x, y)) is not none and paper.color_at((x, y + 16)) == art.leak_path
 }

@@ -1,5 +1,5 @@
 import ./canvas
-import ./hops
+import ./looks
 
 const frame = Frame { x: 0, y: 0, width: 500, height: 500 }
 
@@ -28,5 +28,5 @@ test "a crossing is unmistakable, whichever valves are beside it" {
   closed: List<Size> = if each(false, true) { network.valves() } else { [] }
   svg = Scene { town, seed: 1, closed, flow: network.flow([]) }.draw(frame).xml()
   Point { x, y } = position(crossing)
-  hops.expect_clear_hop(canvas.paint(svg), (x, y), art.dry_pipe, art.wet_pipe)
+  looks.expect_clear_hop(canvas.paint(svg), (x, y), art.dry_pipe, art.wet_pipe)
 }

@@ -1,7 +1,53 @@
-// What it takes for a crossing to be unmistakable, judged by the colors on the paper. The sizes are
-// in a map's units, of which a pipe is 11 wide.
+// What a visitor would take a picture for, judged by the colors on the paper. The sizes are in a
+// map's units, of which a pipe is 11 wide.
 import ./art
 import ./canvas { Canvas, Point }
+
+pub type Shade = white | pale | yellow | red | green | blue | dark
+
+pub fn shade(color: Str) -> Shade {
+  if color == "#fff" { return :white }
+  [red, green, blue] = [1, 3, 5].map(at => color[at..at + 2].parse_digits(16) else panic("a color"))
+    else panic("three parts")
+  if max(red, max(green, blue)) < 80 { return :dark }
+  if min(red, min(green, blue)) > 160 { return :pale }
+  if blue > max(red, green) { return :blue }
+  if green > red { :green } else if 2 * green > red { :yellow } else { :red }
+}
+
+pub type Look = dot | open_valve | closed_valve | running_burst | dry_burst | tick | cross | other
+
+// Tells the small pictures apart by their shades at the middle, a little north of it, and two
+// distances to the north-east.
+pub fn look(canvas: Canvas, at: Point) -> Look {
+  shades = [(0, 0), (0, -6), (6, -6), (10, -10)].map(((x, y)) => {
+    shade(canvas.color_at((at.0 + x, at.1 + y)))
+  })
+
+  has_spike = shade(canvas.color_at((at.0 + 18, at.1 - 19))) is :dark
+  match shades[..] {
+    [:dark, :dark, :dark, _] => :dot
+    [:white, :white, :white, :dark] => :open_valve
+    [:red, :red, :red, :red] => :closed_valve
+    [:blue, :blue, _, :yellow] if has_spike => :running_burst
+    [:pale, :pale, :pale, :pale] if has_spike => :dry_burst
+    [_, :green, _, _] => :tick
+    [:white, :red, :white, :red] => :cross
+    else => :other
+  }
+}
+
+// If there's an arrow here, returns a step of 1 in the way that it points.
+pub fn arrow(canvas: Canvas, at: Point) -> Point? {
+  headings: List<Point> = [(1, 0), (0, 1), (-1, 0), (0, -1)]
+  headings.first_where(((x, y)) => {
+    is_white = [(-6, -7), (-6, 7), (6, 0), (6, -7), (6, 7)].map(((ahead, aside)) => {
+      shade(canvas.color_at((at.0 + ahead * x - aside * y, at.1 + ahead * y + aside * x))) is :white
+    })
+
+    is_white == [true, true, true, false, false]
+  })
+}
 
 // Checks the crossing at `center` between a north-south pipe of the color `under` and an east-west
 // one of the color `over`.

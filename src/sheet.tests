@@ -1,0 +1,37 @@
+import ./canvas { Canvas }
+import ./level { Level }
+import ./looks
+import ./puzzle
+
+fn picture_beside(paper: Canvas, words: Str) -> canvas.Point {
+  (x, y) = paper.find(words)
+  (x - 44, y + 4)
+}
+
+test "each picture in the legend is what its words say" {
+  set_time_limit(120s)
+  paper = canvas.paint(svg(puzzle.make(1, :easy)))
+  expect looks.look(paper, picture_beside(paper, "The burst.")) == :running_burst
+  expect looks.look(paper, picture_beside(paper, "A valve, which")) == :open_valve
+  expect looks.look(paper, picture_beside(paper, "A dot: these")) == :dot
+  looks.expect_clear_hop(
+    paper,
+    picture_beside(paper, "A hop: these"),
+    art.plain_pipe,
+    art.plain_pipe,
+  )
+}
+
+test "there's one blank for each valve in the answer, and the words give that number" {
+  set_time_limit(120s)
+  made = puzzle.make(1, each(Level.all))
+  count = made.findings.answer.size
+  paper = canvas.paint(svg(made))
+  (left, top) = paper.find("It can be done with just {count} valves.")
+  (_, bottom) = paper.find("Only one set of {count} works. Write its letters here.")
+
+  // A blank is white, with room for a letter, on a tinted panel.
+  row = (top + bottom) / 2
+  stripes = paper.stripes((left, row), (799, row))
+  expect stripes.count(((color, width)) => looks.shade(color) is :white and width >= 40) == count
+}
