@@ -1,5 +1,6 @@
 // Reads a map back out of its SVG, and follows its pipes as a visitor would: pieces join where
 // their ends meet. It calls none of the program's code.
+import ./canvas { Canvas }
 
 pub type Point = (Int, Int)
 
@@ -9,7 +10,7 @@ pub fn Piece.ends_at(self, point: Point) -> Bool { point == @start or point == @
 
 pub data Symbol { at: Point, class: Text, label: Text }
 
-pub data Drawing { pieces: List<Piece>, symbols: List<Symbol>, leak: List<Point> }
+pub data Drawing { pieces: List<Piece>, symbols: List<Symbol>, leak: List<Point>, canvas: Canvas }
 
 // Returns what follows each `marker`, up to the next one.
 pub fn after_each(text: Str, marker: Str) -> List<Text> {
@@ -49,6 +50,7 @@ pub fn maps(svg: Str) -> List<Drawing> {
       pieces: after_each(source, "<path class='pipe' d='").map(each => piece(each)),
       symbols: after_each(source, "<g transform='translate(").map(each => symbol(each)),
       leak: List.filled_by(steps.size / 3, step => point(steps[3 * step + 1], steps[3 * step + 2])),
+      canvas: canvas.paint("<svg{source}"),
     }
   })
 }

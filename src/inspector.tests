@@ -1,0 +1,132 @@
+// Checks that a map is clear, and agrees with itself, from nothing but what's drawn on it.
+import ./art
+import ./level { Level }
+import ./looks { Look }
+import ./reader { Drawing, Point }
+
+// The sheet's map, which gives nothing away.
+pub fn expect_unsolved(drawing: Drawing, level: Level) {
+  expect_clear_junctions(drawing, level)
+  expect_clear_hops(drawing)
+  expect_true_pictures(drawing, :running_burst)
+  expect_arrows_to_burst(drawing)
+  expect drawing.pieces.all(piece => piece.color == art.plain_pipe) and drawing.leak.is_empty()
+  expect ["closed", "supplied", "cut-off"].all(class => drawing.points(class).is_empty())
+}
+
+// One of the key's maps, which shows where the water is with some valves closed.
+pub fn expect_true_flow(drawing: Drawing, level: Level) {
+  expect_clear_junctions(drawing, level)
+  expect_clear_hops(drawing)
+  expect_true_colors(drawing)
+  expect_true_pictures(drawing, if drawing.leak.is_empty() { :dry_burst } else { :running_burst })
+  expect_arrows_to_burst(drawing)
+  if not drawing.leak.is_empty() { expect_real_leak(drawing) }
+}
+
+fn between(a: Point, b: Point) -> Point { ((a.0 + b.0) / 2, (a.1 + b.1) / 2) }
+
+fn expect_clear_junctions(drawing: Drawing, level: Level) {
+  ends = drawing.pieces.flat_map(piece => [piece.start, piece.end])
+  joins = drawing.points("junction") + drawing.points("burst")
+  landmarks = drawing.points("reservoir") + drawing.points("building")
+  for point in ends + joins + landmarks {
+    count = ends.count(end => end == point)
+    expect (count >= 3) == joins.has(point)
+    expect (count == 1) == landmarks.has(point)
+  }
+
+  // Where two pieces have the same middle they cross, and the one on top is a hop with no dot.
+  middles = drawing.pieces.map(piece => between(piece.start, piece.end))
+  for index, piece in drawing.pieces {
+    expect piece.is_hop == middles[..index].has(middles[index])
+    expect not joins.has(middles[index])
+  }
+
+  expect drawing.pieces.count(piece => piece.is_hop) == level.crossings
+}
+
+fn expect_true_colors(drawing: Drawing) {
+  zones = drawing.zones()
+  wet = zones.wet(drawing.points("closed"))
+  for index, piece in drawing.pieces {
+    expect piece.color == if wet.has(zones.of_piece[index]) { art.wet_pipe } else { art.dry_pipe }
+  }
+
+  expect drawing.points("supplied").size == zones.buildings.count(zone => wet.has(zone))
+  expect drawing.points("cut-off").size == zones.buildings.count(zone => not wet.has(zone))
+  for index, (x, y) in drawing.points("building") {
+    badges = drawing.points(if wet.has(zones.buildings[index]) { "supplied" } else { "cut-off" })
+    expect badges.any(badge => (badge.0 - x).abs() < 40 and (badge.1 - y).abs() < 40)
+  }
+
+  expect drawing.leak.is_empty() == not wet.has(zones.burst)
+}
+
+// The path runs from the burst to a reservoir along drawn pipes, and passes no closed valve.
+fn expect_real_leak(drawing: Drawing) {
+  path = drawing.leak
+  expect path[0] == drawing.points("burst")[0]
+  expect drawing.points("reservoir").has(path[path.size - 1])
+
+  halfway = List.filled_by(path.size - 1, step => between(path[step], path[step + 1]))
+  expect not halfway.any(point => drawing.points("closed").has(point))
+  for step in 1..halfway.size {
+    (from, to) = (halfway[step - 1], halfway[step])
+    expect drawing.points("junction").has(path[step])
+      or drawing.pieces.any(piece => piece.ends_at(from) and piece.ends_at(to))
+  }
+
+  expect halfway.all(point => drawing.pieces.any(piece => piece.ends_at(point)))
+}
+
+// The leak's band and arrows lie over a hop on its path, so those hops are left out.
+fn expect_clear_hops(drawing: Drawing) {
+  for hop in drawing.pieces.filter(piece => piece.is_hop) {
+    center = between(hop.start, hop.end)
+    under = drawing.pieces.first_where(piece => between(piece.start, piece.end) == center)
+      else panic("a lower pipe")
+    if not drawing.leak.has(center) {
+      looks.expect_clear_hop(drawing.canvas, center, under.color, hop.color)
+    }
+  }
+}
+
+// The reader goes by the names in the markup, so each picture has to look like what it's called.
+fn expect_true_pictures(drawing: Drawing, burst: Look) {
+  for symbol in drawing.symbols {
+    look: Look = match symbol.class {
+      "junction" => :dot
+      "valve" => :open_valve
+      "valve closed" => :closed_valve
+      "burst" => burst
+      "supplied" => :tick
+      "cut-off" => :cross
+      else => continue
+    }
+
+    expect looks.look(drawing.canvas, symbol.at) == look
+  }
+}
+
+// The leak's path has a band and some arrows, which all point toward the burst. No other pipe has.
+fn expect_arrows_to_burst(drawing: Drawing) {
+  path = drawing.leak
+  var headings = Map<Point, Point>()
+  for step in 1..path.size {
+    (from, to) = (path[step], path[step - 1])
+    (x, y) = between(from, to)
+    heading = ((to.0 - from.0).sign(), (to.1 - from.1).sign())
+    headings[(x, y)] = heading
+    expect drawing.canvas.color_at((x + 17 * heading.1, y + 17 * heading.0)) == art.leak_path
+  }
+
+  var arrows = 0
+  for end in Set.of(drawing.pieces.flat_map(piece => [piece.start, piece.end])) {
+    heading = looks.arrow(drawing.canvas.around(end, 10), end) else continue
+    expect headings.get(end) == heading
+    arrows += 1
+  }
+
+  expect (arrows > 0) == not path.is_empty()
+}
