@@ -24,7 +24,7 @@ pub fn expect_true_flow(drawing: Drawing, level: Level) {
   if not drawing.leak.is_empty() { expect_real_leak(drawing) }
 }
 
-fn between(a: Point, b: Point) -> Point { ((a.0 + b.0) / 2, (a.1 + b.1) / 2) }
+pub fn between(a: Point, b: Point) -> Point { ((a.0 + b.0) / 2, (a.1 + b.1) / 2) }
 
 fn expect_clear_junctions(drawing: Drawing, level: Level) {
   ends = drawing.pieces.flat_map(piece => [piece.start, piece.end])
@@ -109,7 +109,8 @@ fn expect_true_pictures(drawing: Drawing, burst: Look) {
   }
 }
 
-// The leak's path has a band and some arrows, which all point toward the burst. No other pipe has.
+// The leak's path has a band, and an arrow toward the burst on each main but the reservoir's own
+// and those with valves. No other pipe has an arrow.
 fn expect_arrows_to_burst(drawing: Drawing) {
   path = drawing.leak
   var headings = Map<Point, Point>()
@@ -117,16 +118,14 @@ fn expect_arrows_to_burst(drawing: Drawing) {
     (from, to) = (path[step], path[step - 1])
     (x, y) = between(from, to)
     heading = ((to.0 - from.0).sign(), (to.1 - from.1).sign())
-    headings[(x, y)] = heading
+    if step < path.size - 1 and not drawing.points("valve").has((x, y)) {
+      headings[(x, y)] = heading
+    }
+
     expect drawing.canvas.color_at((x + 17 * heading.1, y + 17 * heading.0)) == art.leak_path
   }
 
-  var arrows = 0
   for end in Set.of(drawing.pieces.flat_map(piece => [piece.start, piece.end])) {
-    heading = looks.arrow(drawing.canvas.around(end, 10), end) else continue
-    expect headings.get(end) == heading
-    arrows += 1
+    expect looks.arrow(drawing.canvas.around(end, 10), end) == headings.get(end)
   }
-
-  expect (arrows > 0) == not path.is_empty()
 }

@@ -1,5 +1,11 @@
+import random { Rng }
 import ./canvas
+import ./changes
+import ./inspector
+import ./layout
+import ./level { Level }
 import ./looks
+import ./reader { Drawing }
 
 const frame = Frame { x: 0, y: 0, width: 500, height: 500 }
 
@@ -29,4 +35,119 @@ test "a crossing is unmistakable, whichever valves are beside it" {
   svg = Scene { town, seed: 1, closed, flow: network.flow([]) }.draw(frame).xml()
   Point { x, y } = position(crossing)
   looks.expect_clear_hop(canvas.paint(svg), (x, y), art.dry_pipe, art.wet_pipe)
+}
+
+// A town such as the adjusting passes through. It's far quicker to make than a puzzle.
+fn any_town(level: Level, edit rng: Rng) -> Town {
+  loop {
+    var town = layout.lay_out(level, edit rng) else continue
+    for _ in 0..level.valves() { town = changes.add_valve(town, edit rng) else town }
+    for _ in 0..30 { town = changes.any_change(town, edit rng) else town }
+    return town
+  }
+}
+
+fn on_paper(spot: Spot) -> reader.Point { (56 + 80 * spot.column, 56 + 80 * spot.row) }
+
+// Returns the point that's so far along a main from one of its ends.
+fn along(main: Main, end: Spot, distance: Int) -> reader.Point {
+  (x, y) = on_paper(end)
+  step = if end == main.from { distance } else { -distance }
+  if main.from.row == main.to.row { (x + step, y) } else { (x, y + step) }
+}
+
+// Pieces join where their ends meet. Apart from the mains' middles, that has to be just where two
+// pipes of the network have the same place.
+fn expect_same_network(drawing: Drawing, town: Town) {
+  network = town.network()
+
+  // For each piece, the places of the pipe ends that it stands for.
+  var places = List<List<Size>>()
+  for piece in drawing.pieces {
+    var own = List<Size>()
+    for index, main in town.mains {
+      middle = along(main, main.from, 40)
+      if not piece.ends_at(middle) { continue }
+      far = if piece.start == middle { piece.end } else { piece.start }
+      is_first_half = if main.runs_east() { far.0 < middle.0 } else { far.1 < middle.1 }
+      own.push(if is_first_half { network.pipes[index].from } else { network.pipes[index].to })
+    }
+
+    expect not own.is_empty() and own.all(place => place == own[0])
+    places.push(own)
+  }
+
+  expect places.sum(own => own.size) == 2 * network.pipes.size
+
+  middles = town.mains.map(main => along(main, main.from, 40))
+  for i, first in drawing.pieces {
+    hubs = [first.start, first.end].filter(end => not middles.has(end))
+    for j, second in drawing.pieces[..i] {
+      expect hubs.any(hub => second.ends_at(hub)) == (places[i][0] == places[j][0])
+    }
+  }
+
+  expect places_under(drawing, places, "reservoir") == network.reservoirs
+  expect places_under(drawing, places, "building") == network.buildings
+  expect places_under(drawing, places, "burst") == [network.burst]
+  expect drawing.points("valve") == network.valves().map(valve => middles[valve])
+}
+
+fn places_under(drawing: Drawing, places: [List<Size>], class: Str) -> List<Size> {
+  drawing.points(class).map(at => {
+    places[drawing.pieces.find_where(piece => piece.ends_at(at)) else panic("a pipe")][0]
+  })
+}
+
+// Looks at each street on its way out of a plain spot, where no picture should be in the way.
+fn expect_pipes_are_seen(drawing: Drawing, town: Town, color: fn(Size) -> Str) {
+  for street in Town.grid(town.columns, town.rows).mains {
+    for end in [street.from, street.to].filter(spot => town.site(spot) is :street) {
+      seen = drawing.canvas.color_at(along(street, end, 20))
+      expect seen
+        == if town.has_main(street.from, street.to) { color(town.place(end)) } else { art.ground }
+    }
+  }
+}
+
+fn expect_letters_in_reading_order(drawing: Drawing, town: Town) {
+  valves = drawing.points("valve").sorted_by(((x, y)) => (y, x))
+  letters = valves.map(valve => drawing.letters([valve])[0]).join("")
+  expect letters == "ABCDEFGHIJKLMNOPQRSTUVWXYZ".replace("I", "").replace("O", "")[..valves.size]
+
+  // The key's sentences name a valve as its map does.
+  for valve in town.network().valves() {
+    main = town.mains[valve]
+    expect drawing.letters([along(main, main.from, 40)])[0] == letter(town, valve)
+  }
+}
+
+test "any town's map is its network, and shows where the water is with any valves closed" {
+  set_time_limit(120s)
+  (seed, level) = (each(0..50), each(Level.all))
+  var rng = random.new(seed)
+  town = any_town(level, edit rng)
+  network = town.network()
+  share = rng.float()
+  closed = network.valves().filter(_ => rng.chance(share))
+  flow = network.flow(closed)
+  plain = reader.maps(Scene { town, seed }.draw(frame).xml())[0]
+  colored = reader.maps(Scene { town, seed, closed, flow }.draw(frame).xml())[0]
+
+  for drawing in [plain, colored] {
+    expect_same_network(drawing, town)
+    expect_letters_in_reading_order(drawing, town)
+  }
+
+  inspector.expect_unsolved(plain, level)
+  inspector.expect_true_flow(colored, level)
+  expect_pipes_are_seen(plain, town, _ => art.plain_pipe)
+  expect_pipes_are_seen(colored, town, at => if flow.is_wet(at) {
+    art.wet_pipe
+  } else {
+    art.dry_pipe
+  })
+
+  expect colored.letters(colored.points("closed"))
+    == closed.map(valve => "{letter(town, valve)}").sorted()
 }
