@@ -7,6 +7,7 @@ import ./reader { Drawing, Point }
 // The sheet's map, which gives nothing away.
 pub fn expect_unsolved(drawing: Drawing, level: Level) {
   expect_clear_junctions(drawing, level)
+  expect_looping_mains(drawing)
   expect_clear_hops(drawing)
   expect_true_pictures(drawing, :running_burst)
   expect_arrows_to_burst(drawing)
@@ -44,6 +45,30 @@ fn expect_clear_junctions(drawing: Drawing, level: Level) {
   }
 
   expect drawing.pieces.count(piece => piece.is_hop) == level.crossings
+}
+
+// A run goes from one junction to the next, or from a junction to a landmark.
+fn expect_looping_mains(drawing: Drawing) {
+  junctions = drawing.points("junction") + drawing.points("burst")
+  runs = drawing.groups(junctions)
+  meetings = junctions.map(at => drawing.labels_at(runs, at))
+  valved = drawing.points("valve").map(at => drawing.labels_at(runs, at)[0])
+  landmarks = drawing.points("reservoir") + drawing.points("building")
+  spurs = landmarks.map(at => drawing.labels_at(runs, at)[0])
+  expect Set.of(valved).size == valved.size and not spurs.any(spur => valved.has(spur))
+
+  // A run is on a loop if all the others still join up without it.
+  every_run = Set.of(runs)
+  for removed in every_run {
+    var joined = Set.of(meetings[0])
+    for _ in meetings {
+      for meeting in meetings {
+        if meeting.any(run => run != removed and joined.has(run)) { joined.extend(meeting) }
+      }
+    }
+
+    expect joined == every_run
+  }
 }
 
 fn expect_true_colors(drawing: Drawing) {

@@ -4,7 +4,7 @@ import ./inspector
 import ./level { Level }
 import ./looks
 import ./puzzle
-import ./reader { Drawing, Point }
+import ./reader { Drawing, Point, Zones }
 import ./sheet
 
 // The letters in a sentence such as "close A, B and C".
@@ -13,14 +13,42 @@ fn letters_in(sentence: Str) -> List<Text> {
   words.words().filter(word => word.size == 1).map(word => "{word}")
 }
 
+// The closed valves stand out as the nearest, and seem to surround the burst. A block is 80 long.
 fn expect_closed_are_nearest(drawing: Drawing) {
   (x, y) = drawing.points("burst")[0]
   closed = drawing.points("closed")
   for open in drawing.points("valve").filter(valve => not closed.has(valve)) {
     for shut in closed {
-      expect (shut.0 - x).pow(2) + (shut.1 - y).pow(2) < (open.0 - x).pow(2) + (open.1 - y).pow(2)
+      (near, far) =
+        ((shut.0 - x).pow(2) + (shut.1 - y).pow(2), (open.0 - x).pow(2) + (open.1 - y).pow(2))
+      expect near < far and near < 160 * 160 and 5 * 5 * near <= 4 * 4 * far
     }
   }
+
+  expect closed.any(shut => shut.0 < x) and closed.any(shut => shut.0 > x)
+  expect closed.any(shut => shut.1 < y) and closed.any(shut => shut.1 > y)
+}
+
+// `fence` is what the key says would stop the leak: the nearest valves, and the ones they miss.
+fn expect_tempting_fence(zones: Zones, fence: [Point], answer: [Point]) {
+  first = zones.valves.filter(((_, one, other)) => (one == zones.burst) != (other == zones.burst))
+  expect fence.sorted() == first.map(((at, _, _)) => at).sorted()
+  expect fence.size - answer.size is 1 | 2
+  expect answer.count(valve => not fence.has(valve)) >= 2
+
+  // Each of its valves holds back some water.
+  for open in fence {
+    expect zones.wet(fence.filter(valve => valve != open)).has(zones.burst)
+  }
+}
+
+fn has_wet_crossing_dry(drawing: Drawing) -> Bool {
+  drawing.pieces.any(
+    hop => hop.is_hop and drawing.pieces.any(under => {
+      inspector.between(under.start, under.end) == inspector.between(hop.start, hop.end)
+        and under.color != hop.color
+    })
+  )
 }
 
 // A building's picture is followed by its name, and then by its tick or cross.
@@ -40,7 +68,7 @@ fn shapes(drawing: Drawing) -> List<(Point, Point)> {
 test "solving the sheet by trying every set gives the key's answer, and the key is truthful" {
   set_time_limit(120s)
   level = each(Level.all)
-  made = puzzle.make(each(3, 4, -5), level)
+  made = puzzle.make(each(-5..7), level)
   (sheet_svg, key_svg) = (sheet.svg(made), svg(made))
   [town] = reader.maps(sheet_svg) else panic("the sheet has one map")
   [solved, near, short] = reader.maps(key_svg) else panic("the key has three maps")
@@ -72,8 +100,11 @@ test "solving the sheet by trying every set gives the key's answer, and the key 
   missed = letters_in(reader.between(key_svg, "Closing ", " too"))
   fence = near.points("closed") + valves.filter(valve => missed.has(town.letters([valve])[0]))
   expect zones.works(fence) and key_svg.contains("makes {fence.size} valves, not {count}.")
+  expect_tempting_fence(zones, fence, working[0])
+  expect has_wet_crossing_dry(solved)
 
   expect short.leak.is_empty() and not short.points("cut-off").is_empty()
+  expect short.points("closed").size <= count
   named_dry = reader.between(key_svg, ">the ", ".<").replace(" and ", ", ")
   expect named_dry.split_text(", ").map(name => "{name}").sorted() == dry_names(short)
 }

@@ -72,18 +72,24 @@ pub data Zones {
   burst: Int,
 }
 
-pub fn Drawing.zones(self) -> Zones {
-  valves = @points("valve")
+// Gives each piece a number, which it shares with those that it joins anywhere but at the cuts.
+pub fn Drawing.groups(self, cuts: [Point]) -> List<Int> {
   var labels = List.filled_by(@pieces.size, index => Int(index))
   for i, first in @pieces {
     for j, second in @pieces {
-      if [first.start, first.end].any(end => second.ends_at(end) and not valves.has(end)) {
+      if [first.start, first.end].any(end => second.ends_at(end) and not cuts.has(end)) {
         (kept, merged) = (labels[i], labels[j])
         labels = labels.map(label => if label == merged { kept } else { label })
       }
     }
   }
 
+  labels
+}
+
+pub fn Drawing.zones(self) -> Zones {
+  valves = @points("valve")
+  labels = @groups(valves)
   Zones {
     of_piece: labels,
     valves: valves.map(at => (at, @labels_at(labels, at)[0], @labels_at(labels, at)[1])),
@@ -93,7 +99,7 @@ pub fn Drawing.zones(self) -> Zones {
   }
 }
 
-fn Drawing.labels_at(self, labels: [Int], at: Point) -> List<Int> {
+pub fn Drawing.labels_at(self, labels: [Int], at: Point) -> List<Int> {
   var found = List<Int>()
   for index, each in @pieces {
     if each.ends_at(at) { found.push(labels[index]) }
