@@ -195,6 +195,12 @@ pub fn Network.trace(self, flow: Flow, place: Size) -> List<Size> {
 }
 
 pub fn Network.valves(self) -> List<Size> {
+  claim every pipe: Size {
+    result.has(pipe) == (pipe < @pipes.size and @pipes[pipe].has_valve)
+  }
+
+  claim result.all_distinct(valve => valve)
+
   var valves = List<Size>()
   for index, pipe in @pipes {
     if pipe.has_valve { valves.push(index) }

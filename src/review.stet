@@ -34,6 +34,10 @@ pub data Findings {
 
 pub spec fn Findings.hold(self, network: Network, size: Size) -> Bool {
   solver.is_only_answer(network, @answer)
+    and solver.is_valve_set(network, @answer)
+    and solver.is_valve_set(network, @nearest)
+    and solver.is_valve_set(network, @shortcut)
+    and @shortcut.size <= @answer.size
     and @answer.size == size
     and @nearest.size == @answer.size
     and network.is_supplied(@nearest, network.burst)
@@ -73,6 +77,7 @@ pub fn review(town: Town, level: Level) -> Verdict {
 
 // This is the costly half of a review, so it's only for towns that pass the other.
 fn review_answer(town: Town, network: Network, nearest: [Size], fence: [Size]) -> Verdict {
+  proved require solver.is_valve_set(network, nearest)
   claim if result is :good(findings) { findings.hold(network, nearest.size) }
 
   if not network.flow(nearest).is_wet(network.burst) { return :flawed([:nearest_stop_the_leak]) }

@@ -14,6 +14,11 @@ spec fn are_valves(network: Network, closed: [Size]) -> Bool {
   }
 }
 
+// Whether these are real valves with none listed twice, so that their number is the list's size.
+pub spec fn is_valve_set(network: Network, set: [Size]) -> Bool {
+  are_valves(network, set) and set.all_distinct(valve => valve)
+}
+
 pub spec fn includes(set: [Size], part: [Size]) -> Bool {
   every valve in part { set.has(valve) }
 }
@@ -52,6 +57,7 @@ spec fn is_covered(found: [List<Size>], set: [Size], size: Int) -> Bool {
 // Returns all the smallest sets that work, or no sets if it would take more than `limit` valves.
 pub fn smallest_sets(network: Network, limit: Size) -> List<List<Size>> {
   claim every set in result { works(network, set) and set.size <= limit }
+  claim every set in result { is_valve_set(network, set) }
   claim every other: [Size] {
     if works(network, other) and other.size <= limit { not result.is_empty() }
   }
@@ -83,7 +89,8 @@ pub fn smallest_sets(network: Network, limit: Size) -> List<List<Size>> {
 // `kept_open`. Any way has to block whichever path feeds the burst now, so only that path's valves
 // need trying. Once one has been tried it's kept open, so that no set is found twice.
 fn search(network: Network, closed: [Size], kept_open: [Size], spare: Size) -> List<List<Size>> {
-  proved require are_valves(network, closed)
+  proved require is_valve_set(network, closed)
+  claim every set in result { is_valve_set(network, set) }
   claim every set in result { works(network, set) and set.size <= closed.size + spare }
   claim every set: [Size] {
     if is_sought(network, set, closed, kept_open, spare) {
