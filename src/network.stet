@@ -126,7 +126,7 @@ spec fn Network.is_settled(self, closed: [Size], supplies: [Supply], count: Int)
   }
 }
 
-proof fn water_passes(network: Network, closed: [Size], index: Size) {
+pub proof fn water_passes(network: Network, closed: [Size], index: Size) {
   require index < network.pipes.size, not closed.has(index)
   claim network.is_supplied(closed, network.pipes[index].from)
     == network.is_supplied(closed, network.pipes[index].to)

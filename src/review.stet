@@ -1,5 +1,6 @@
 // Judges whether a town makes a good puzzle. Distances are in half blocks, since valves are halfway
 // along their mains.
+import ./fences
 import ./level { Level }
 import ./network { Network }
 import ./solver
@@ -37,6 +38,11 @@ pub spec fn Findings.hold(self, network: Network, size: Size) -> Bool {
     and solver.is_valve_set(network, @answer)
     and solver.is_valve_set(network, @nearest)
     and solver.is_valve_set(network, @shortcut)
+    and solver.is_valve_set(network, @fence)
+    and solver.works(network, @fence)
+    and solver.includes(@fence, @nearest)
+    and 1 <= @fence.size - @answer.size <= 2
+    and @answer.count(valve => not @fence.has(valve)) >= 2
     and @shortcut.size <= @answer.size
     and @answer.size == size
     and @nearest.size == @answer.size
@@ -58,12 +64,7 @@ pub fn review(town: Town, level: Level) -> Verdict {
   burst = town.burst()
   ranked = network.valves().sorted_by(valve => squared_distance(town.mains[valve], burst))
   nearest = copy ranked[..size]
-
-  // The zone is all that stays joined to the burst when every valve is closed.
-  zone = Network { ..network, reservoirs: [network.burst] }.flow(ranked)
-  fence = ranked.filter(valve => {
-    zone.is_wet(network.pipes[valve].from) != zone.is_wet(network.pipes[valve].to)
-  })
+  (zone, fence) = fences.around_burst(network, ranked)
 
   var flaws = List<Flaw>()
   trapped = (network.reservoirs + network.buildings).count(place => zone.is_wet(place))
@@ -77,7 +78,12 @@ pub fn review(town: Town, level: Level) -> Verdict {
 
 // This is the costly half of a review, so it's only for towns that pass the other.
 fn review_answer(town: Town, network: Network, nearest: [Size], fence: [Size]) -> Verdict {
-  proved require solver.is_valve_set(network, nearest)
+  proved require solver.is_valve_set(network, nearest), solver.is_valve_set(network, fence)
+  proved require solver.includes(fence, nearest), 1 <= fence.size - nearest.size <= 2
+  proved require every set: [Size] {
+    if solver.works(network, set) { solver.works(network, fence) }
+  }
+
   claim if result is :good(findings) { findings.hold(network, nearest.size) }
 
   if not network.flow(nearest).is_wet(network.burst) { return :flawed([:nearest_stop_the_leak]) }
@@ -109,6 +115,10 @@ fn review_answer(town: Town, network: Network, nearest: [Size], fence: [Size]) -
 
 // The nearest valves should all but work: each stops some water, and one or two more would do it.
 fn fence_flaws(network: Network, fence: [Size], nearest: [Size]) -> List<Flaw> {
+  claim if result.is_empty() {
+    solver.includes(fence, nearest) and 1 <= fence.size - nearest.size <= 2
+  }
+
   flow = network.flow(fence)
   needless = fence.count(valve => {
     not flow.is_wet(network.pipes[valve].from) and not flow.is_wet(network.pipes[valve].to)

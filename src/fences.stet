@@ -1,0 +1,146 @@
+// The zone is all that stays joined to the burst when every valve is closed. The fence is the
+// valves on its edge: the first on every way out of the burst.
+import ./network { Flow, Network, Trail, path_supplies, water_passes }
+import ./solver { is_valve_set, works }
+
+// Returns the zone, as the places that are wet, and its fence. `valves` are all of the network's.
+pub fn around_burst(network: Network, valves: [Size]) -> (Flow, List<Size>) {
+  proved require is_valve_set(network, valves)
+  proved require every index, pipe in network.pipes { valves.has(index) == pipe.has_valve }
+  claim is_valve_set(network, result.1)
+
+  // The fence works whenever anything does.
+  claim every set: [Size] {
+    if works(network, set) { works(network, result.1) }
+  }
+
+  zone = Network { ..network, reservoirs: [network.burst] }.flow(valves)
+  var fence = List<Size>()
+  for done, valve in valves {
+    invariant is_valve_set(network, fence)
+    invariant every index: Size {
+      fence.has(index) == (valves[..done].has(index) and is_on_edge(network, valves, index))
+    }
+
+    pipe = network.pipes[valve]
+    if zone.is_wet(pipe.from) != zone.is_wet(pipe.to) { fence.push(valve) }
+  }
+
+  prove is_fence(network, valves, fence)
+  prove every set: [Size] {
+    if works(network, set) { works(network, fence) }
+  } by {
+    fence_works(network, valves, fence, set)
+  }
+
+  (zone, fence)
+}
+
+spec fn is_in_zone(network: Network, valves: [Size], place: Size) -> Bool {
+  Network { ..network, reservoirs: [network.burst] }.is_supplied(valves, place)
+}
+
+spec fn is_on_edge(network: Network, valves: [Size], index: Size) -> Bool {
+  pipe = network.pipes.get(index) else return false
+  is_in_zone(network, valves, pipe.from) != is_in_zone(network, valves, pipe.to)
+}
+
+spec fn is_fence(network: Network, valves: [Size], fence: [Size]) -> Bool {
+  every index: Size {
+    valves.has(index) == (index < network.pipes.size and network.pipes[index].has_valve)
+      and fence.has(index) == (valves.has(index) and is_on_edge(network, valves, index))
+  }
+}
+
+proof fn fence_works(network: Network, valves: [Size], fence: [Size], set: [Size]) {
+  require is_fence(network, valves, fence), works(network, set)
+  claim works(network, fence)
+
+  // The set leaves the whole zone dry. So no reservoir is in it, and no building's water passes it.
+  prove every place: Size {
+    if network.is_supplied(set, place) { not is_in_zone(network, valves, place) }
+  } by {
+    prove every trail: Trail {
+      not Network { ..network, reservoirs: [network.burst] }.is_open_path(
+        valves, trail.pipes, place,
+      )
+    } by {
+      zone_is_dry(network, valves, set, trail.pipes, place)
+    }
+  }
+
+  prove is_in_zone(network, valves, network.burst) by {
+    path_supplies(Network { ..network, reservoirs: [network.burst] }, valves, [], network.burst)
+  }
+
+  prove every trail: Trail { not network.is_open_path(fence, trail.pipes, network.burst) } by {
+    no_way_out(network, valves, fence, set, trail.pipes, network.burst)
+  }
+
+  prove every building in network.buildings { network.is_supplied(fence, building) } by {
+    prove every trail: Trail {
+      if network.is_open_path(set, trail.pipes, building) { network.is_supplied(fence, building) }
+    } by {
+      path_misses_fence(network, valves, fence, set, trail.pipes, building)
+      path_supplies(network, fence, trail.pipes, building)
+    }
+  }
+}
+
+proof fn zone_is_dry(network: Network, valves: [Size], set: [Size], path: [Size], place: Size) {
+  require every valve in set { valves.has(valve) }
+  require not network.is_supplied(set, network.burst)
+  claim if Network { ..network, reservoirs: [network.burst] }.is_open_path(valves, path, place) {
+    not network.is_supplied(set, place)
+  }
+
+  if path.first() is some(first) and network.pipes.get(first) is some(pipe) and not set.has(first) {
+    water_passes(network, set, first)
+    zone_is_dry(network, valves, set, path[1..], pipe.other_end(place))
+  }
+}
+
+spec fn dries_zone(network: Network, valves: [Size], set: [Size]) -> Bool {
+  every place: Size {
+    if network.is_supplied(set, place) { not is_in_zone(network, valves, place) }
+  }
+}
+
+proof fn no_way_out(
+  network: Network,
+  valves: [Size],
+  fence: [Size],
+  set: [Size],
+  path: [Size],
+  place: Size,
+) {
+  require is_fence(network, valves, fence), dries_zone(network, valves, set)
+  claim if is_in_zone(network, valves, place) { not network.is_open_path(fence, path, place) }
+
+  path_supplies(network, set, [], place)
+  if path.first() is some(first) and network.pipes.get(first) is some(pipe) {
+    if not valves.has(first) {
+      water_passes(Network { ..network, reservoirs: [network.burst] }, valves, first)
+    }
+
+    no_way_out(network, valves, fence, set, path[1..], pipe.other_end(place))
+  }
+}
+
+proof fn path_misses_fence(
+  network: Network,
+  valves: [Size],
+  fence: [Size],
+  set: [Size],
+  path: [Size],
+  place: Size,
+) {
+  require is_fence(network, valves, fence), dries_zone(network, valves, set)
+  claim if network.is_open_path(set, path, place) { network.is_open_path(fence, path, place) }
+
+  if path.first() is some(first) and network.pipes.get(first) is some(pipe) and not set.has(first) {
+    path_supplies(network, set, path, place)
+    water_passes(network, set, first)
+    path_misses_fence(network, valves, fence, set, path[1..], pipe.other_end(place))
+  }
+}
