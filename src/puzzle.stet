@@ -13,6 +13,7 @@ pub type Puzzle {
   pub readonly findings: Findings,
 }
   claim @findings.hold(@town.network(), @level.answer_size())
+  claim review.are_nearest(@town, @findings.nearest)
 
 pub type NoPuzzle {}
 
@@ -36,6 +37,7 @@ pub fn make(seed: Int, level: Level) -> Puzzle {
 // Makes one small change at a time, and keeps each that doesn't make the town worse.
 fn adjusted(take town: Town, level: Level, edit rng: Rng) -> (Town, Findings)? {
   claim if result is some((made, findings)) { findings.hold(made.network(), level.answer_size()) }
+  claim if result is some((made, findings)) { review.are_nearest(made, findings.nearest) }
 
   for _ in 0..level.valves() { town = try changes.add_valve(town, edit rng) }
 

@@ -51,6 +51,43 @@ pub spec fn Findings.hold(self, network: Network, size: Size) -> Bool {
     and any building in network.buildings { not network.is_supplied(@shortcut, building) }
 }
 
+// Where a valve is, measured from the burst.
+spec fn east(town: Town, valve: Size) -> Int {
+  main = town.mains.get(valve) else return 0
+  main.from.column + main.to.column - 2 * town.burst().column
+}
+
+spec fn south(town: Town, valve: Size) -> Int {
+  main = town.mains.get(valve) else return 0
+  main.from.row + main.to.row - 2 * town.burst().row
+}
+
+spec fn squared_reach(town: Town, valve: Size) -> Int {
+  east(town, valve) * east(town, valve) + south(town, valve) * south(town, valve)
+}
+
+// Whether these valves are less than two blocks from the burst, and on all four sides of it.
+spec fn surround_burst(town: Town, nearest: [Size]) -> Bool {
+  (every valve in nearest { squared_reach(town, valve) < 4 * 4 })
+    and (any valve in nearest { east(town, valve) < 0 })
+    and (any valve in nearest { east(town, valve) > 0 })
+    and (any valve in nearest { south(town, valve) < 0 })
+    and (any valve in nearest { south(town, valve) > 0 })
+}
+
+// Whether the other valve is at least a quarter as far again from the burst as any of these.
+spec fn is_beyond(town: Town, other: Size, nearest: [Size]) -> Bool {
+  every valve in nearest {
+    5 * 5 * squared_reach(town, valve) <= 4 * 4 * squared_reach(town, other)
+  }
+}
+
+pub spec fn are_nearest(town: Town, nearest: [Size]) -> Bool {
+  surround_burst(town, nearest) and every other, main in town.mains {
+    if main.has_valve and not nearest.has(other) { is_beyond(town, other, nearest) }
+  }
+}
+
 pub type Verdict = good(Findings) | flawed(List<Flaw>)
 
 // A valve is near the burst if it's less than two blocks away. This is that distance, squared.
@@ -58,6 +95,7 @@ const near_limit = 16
 
 pub fn review(town: Town, level: Level) -> Verdict {
   claim if result is :good(findings) { findings.hold(town.network(), level.answer_size()) }
+  claim if result is :good(findings) { are_nearest(town, findings.nearest) }
 
   network = town.network()
   size = level.answer_size()
@@ -70,9 +108,19 @@ pub fn review(town: Town, level: Level) -> Verdict {
   trapped = (network.reservoirs + network.buildings).count(place => zone.is_wet(place))
   flaws.grow_by(trapped, :landmark_inside_fence)
   flaws += fence_flaws(network, fence, nearest)
-  flaws += looks_flaws(nearest.map(valve => town.mains[valve]), town.mains[ranked[size]], burst)
+  flaws += looks_flaws(town, burst, nearest, ranked[size])
   if not flaws.is_empty() { return :flawed(flaws) }
 
+  prove every at in size..ranked.size {
+    squared_reach(town, ranked[size]) <= squared_reach(town, ranked[at])
+  }
+
+  prove every at in size..ranked.size { is_beyond(town, ranked[at], nearest) }
+  prove every other, main in town.mains {
+    if main.has_valve { ranked.has(other) }
+  }
+
+  prove are_nearest(town, nearest)
   review_answer(town, network, nearest, fence)
 }
 
@@ -85,6 +133,7 @@ fn review_answer(town: Town, network: Network, nearest: [Size], fence: [Size]) -
   }
 
   claim if result is :good(findings) { findings.hold(network, nearest.size) }
+  claim if result is :good(findings) { findings.nearest == nearest }
 
   if not network.flow(nearest).is_wet(network.burst) { return :flawed([:nearest_stop_the_leak]) }
 
@@ -134,9 +183,14 @@ fn fence_flaws(network: Network, fence: [Size], nearest: [Size]) -> List<Flaw> {
 }
 
 // The nearest valves should stand out at a glance, and seem to surround the burst.
-fn looks_flaws(nearest: [Main], runner_up: Main, burst: Spot) -> List<Flaw> {
-  distances = nearest.map(main => squared_distance(main, burst))
-  offsets = nearest.map(main => offset(main, burst))
+fn looks_flaws(town: Town, burst: Spot, nearest: [Size], runner_up: Size) -> List<Flaw> {
+  proved require burst == town.burst()
+  claim if result.is_empty() { surround_burst(town, nearest) }
+  claim if result.is_empty() { is_beyond(town, runner_up, nearest) }
+
+  distances = nearest.map(valve => squared_distance(town.mains[valve], burst))
+  next_distance = squared_distance(town.mains[runner_up], burst)
+  offsets = nearest.map(valve => offset(town.mains[valve], burst))
   sides = [
     offsets.any(((x, _)) => x < 0),
     offsets.any(((x, _)) => x > 0),
@@ -149,9 +203,7 @@ fn looks_flaws(nearest: [Main], runner_up: Main, burst: Spot) -> List<Flaw> {
   flaws.grow_by(sides.count(has_valve => not has_valve), :nearest_on_one_side)
 
   // The next valve is at least a quarter as far again.
-  if distances.any(distance => 16 * squared_distance(runner_up, burst) < 25 * distance) {
-    flaws.push(:nearest_unclear)
-  }
+  if distances.any(distance => 16 * next_distance < 25 * distance) { flaws.push(:nearest_unclear) }
 
   flaws
 }
