@@ -64,6 +64,8 @@ pub fn Town.spots_with(self, is_wanted: fn(Site) -> Bool) -> List<Spot> {
 }
 
 pub fn Town.burst(self) -> Spot {
+  claim @site(result) is :burst
+
   @spots_with(site => site is :burst).first() else panic("a town has a burst")
 }
 
@@ -99,8 +101,37 @@ pub fn Town.end_place(self, main: Main, end: Spot) -> Size {
   if @site(end) is :crossing and main.runs_east() { @hop_place(end) } else { @place(end) }
 }
 
+pub spec fn Town.has_spot(self, spot: Spot) -> Bool {
+  @sites.size == @columns * @rows and 0 <= spot.column < @columns and 0 <= spot.row < @rows
+}
+
+// Water passes between two mains just where they end at the same spot, and at a crossing only if
+// it goes straight on.
+pub proof fn ends_join(town: Town, one: Main, one_end: Spot, other: Main, other_end: Spot) {
+  require town.has_spot(one_end), town.has_spot(other_end)
+  claim (town.end_place(one, one_end) == town.end_place(other, other_end))
+    == (one_end == other_end
+      and (town.site(one_end) is not :crossing
+        or (one.from.row == one.to.row) == (other.from.row == other.to.row)))
+}
+
 // The network's pipes are the town's mains, in the same order.
 pub fn Town.network(self) -> Network {
+  claim result.pipes.size == @mains.size
+  claim every index, main in @mains {
+    result.pipes[index].has_valve == main.has_valve
+      and result.pipes[index].from == @end_place(main, main.from)
+      and result.pipes[index].to == @end_place(main, main.to)
+  }
+
+  claim result.burst == @place(@burst())
+  claim every spot: Spot {
+    if @has_spot(spot) {
+      result.reservoirs.has(@place(spot)) == (@site(spot) is :reservoir)
+        and result.buildings.has(@place(spot)) == (@site(spot) is :building(_))
+    }
+  }
+
   Network {
     place_count: 2 * @sites.size,
     pipes: @mains.map(main => Pipe {
