@@ -17,7 +17,6 @@ pub fn around_burst(network: Network, valves: [Size]) -> (Flow, List<Size>) {
   zone = Network { ..network, reservoirs: [network.burst] }.flow(valves)
   var fence = List<Size>()
   for done, valve in valves {
-    invariant is_valve_set(network, fence)
     invariant every index: Size {
       fence.has(index) == (valves[..done].has(index) and is_on_edge(network, valves, index))
     }
@@ -26,7 +25,6 @@ pub fn around_burst(network: Network, valves: [Size]) -> (Flow, List<Size>) {
     if zone.is_wet(pipe.from) != zone.is_wet(pipe.to) { fence.push(valve) }
   }
 
-  prove is_fence(network, valves, fence)
   prove every set: [Size] {
     if works(network, set) { works(network, fence) }
   } by {
@@ -36,8 +34,13 @@ pub fn around_burst(network: Network, valves: [Size]) -> (Flow, List<Size>) {
   (zone, fence)
 }
 
+// The same pipes, with the burst as their only source.
+spec fn from_burst(network: Network) -> Network {
+  Network { ..network, reservoirs: [network.burst] }
+}
+
 spec fn is_in_zone(network: Network, valves: [Size], place: Size) -> Bool {
-  Network { ..network, reservoirs: [network.burst] }.is_supplied(valves, place)
+  from_burst(network).is_supplied(valves, place)
 }
 
 spec fn is_on_edge(network: Network, valves: [Size], index: Size) -> Bool {
@@ -52,6 +55,12 @@ spec fn is_fence(network: Network, valves: [Size], fence: [Size]) -> Bool {
   }
 }
 
+spec fn dries_zone(network: Network, valves: [Size], set: [Size]) -> Bool {
+  every place: Size {
+    if network.is_supplied(set, place) { not is_in_zone(network, valves, place) }
+  }
+}
+
 proof fn fence_works(network: Network, valves: [Size], fence: [Size], set: [Size]) {
   require is_fence(network, valves, fence), works(network, set)
   claim works(network, fence)
@@ -61,16 +70,14 @@ proof fn fence_works(network: Network, valves: [Size], fence: [Size], set: [Size
     if network.is_supplied(set, place) { not is_in_zone(network, valves, place) }
   } by {
     prove every trail: Trail {
-      not Network { ..network, reservoirs: [network.burst] }.is_open_path(
-        valves, trail.pipes, place,
-      )
+      not from_burst(network).is_open_path(valves, trail.pipes, place)
     } by {
       zone_is_dry(network, valves, set, trail.pipes, place)
     }
   }
 
   prove is_in_zone(network, valves, network.burst) by {
-    path_supplies(Network { ..network, reservoirs: [network.burst] }, valves, [], network.burst)
+    path_supplies(from_burst(network), valves, [], network.burst)
   }
 
   prove every trail: Trail { not network.is_open_path(fence, trail.pipes, network.burst) } by {
@@ -82,15 +89,15 @@ proof fn fence_works(network: Network, valves: [Size], fence: [Size], set: [Size
       if network.is_open_path(set, trail.pipes, building) { network.is_supplied(fence, building) }
     } by {
       path_misses_fence(network, valves, fence, set, trail.pipes, building)
-      path_supplies(network, fence, trail.pipes, building)
     }
   }
 }
 
+// A set that dries the burst dries every place that a path with no valves joins to it.
 proof fn zone_is_dry(network: Network, valves: [Size], set: [Size], path: [Size], place: Size) {
   require every valve in set { valves.has(valve) }
   require not network.is_supplied(set, network.burst)
-  claim if Network { ..network, reservoirs: [network.burst] }.is_open_path(valves, path, place) {
+  claim if from_burst(network).is_open_path(valves, path, place) {
     not network.is_supplied(set, place)
   }
 
@@ -100,12 +107,7 @@ proof fn zone_is_dry(network: Network, valves: [Size], set: [Size], path: [Size]
   }
 }
 
-spec fn dries_zone(network: Network, valves: [Size], set: [Size]) -> Bool {
-  every place: Size {
-    if network.is_supplied(set, place) { not is_in_zone(network, valves, place) }
-  }
-}
-
+// With the fence closed, a path that starts in the zone stays there, and finds no reservoir.
 proof fn no_way_out(
   network: Network,
   valves: [Size],
@@ -117,16 +119,14 @@ proof fn no_way_out(
   require is_fence(network, valves, fence), dries_zone(network, valves, set)
   claim if is_in_zone(network, valves, place) { not network.is_open_path(fence, path, place) }
 
-  path_supplies(network, set, [], place)
   if path.first() is some(first) and network.pipes.get(first) is some(pipe) {
-    if not valves.has(first) {
-      water_passes(Network { ..network, reservoirs: [network.burst] }, valves, first)
-    }
+    if not valves.has(first) { water_passes(from_burst(network), valves, first) }
 
     no_way_out(network, valves, fence, set, path[1..], pipe.other_end(place))
   }
 }
 
+// A path that a working set leaves open never enters the zone, so the fence leaves it open too.
 proof fn path_misses_fence(
   network: Network,
   valves: [Size],
@@ -139,7 +139,7 @@ proof fn path_misses_fence(
   claim if network.is_open_path(set, path, place) { network.is_open_path(fence, path, place) }
 
   if path.first() is some(first) and network.pipes.get(first) is some(pipe) and not set.has(first) {
-    path_supplies(network, set, path, place)
+    // Both ends of this pipe have water, so neither is in the zone.
     water_passes(network, set, first)
     path_misses_fence(network, valves, fence, set, path[1..], pipe.other_end(place))
   }

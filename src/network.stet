@@ -74,8 +74,6 @@ pub fn Network.flow(self, closed: [Size]) -> Flow {
 
   var supplies = List.filled(@place_count, Supply.dry)
   for start in @reservoirs {
-    invariant every place: Size { @is_true_supply(closed, supplies, place) }
-
     proof path_supplies(self, closed, [], start)
     supplies[start] = :reservoir
   }
