@@ -20,9 +20,9 @@ data Style {
 // `low` and `high` are the corners of a box that holds all of the shape.
 data Shape { outline: List<Vector>, style: Style, low: Vector, high: Vector }
 
-data Label { at: Point, words: Text }
+pub data Label { at: Point, words: Text }
 
-pub type Canvas { shapes: List<Shape> = [], labels: List<Label> = [] }
+pub type Canvas { shapes: List<Shape> = [], pub readonly labels: List<Label> = [] }
 
 pub fn paint(svg: Str) -> Canvas {
   var canvas = Canvas {}, groups: List<Style> = [Style {}], svg_depth = 0

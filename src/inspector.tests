@@ -1,5 +1,6 @@
 // Checks that a map is clear, and agrees with itself, from nothing but what's drawn on it.
 import ./art
+import ./canvas
 import ./level { Level }
 import ./looks { Look }
 import ./reader { Drawing, Point }
@@ -23,6 +24,31 @@ pub fn expect_true_flow(drawing: Drawing, level: Level) {
   expect_true_pictures(drawing, if drawing.leak.is_empty() { :dry_burst } else { :running_burst })
   expect_arrows_to_burst(drawing)
   if not drawing.leak.is_empty() { expect_real_leak(drawing) }
+}
+
+// Each map is on the page, and has its part of the paper to itself.
+pub fn expect_room_for_maps(svg: Str) {
+  paper = canvas.paint(svg)
+  boxes = reader.after_each(svg, "<svg class='map'").map(source => {
+    ["x", "y", "width", "height"].map(name => {
+      reader.between(source, " {name}='", "'").to_int() else panic("a number")
+    })
+  })
+
+  for index, box in boxes {
+    [left, top, width, height] = box else panic("four numbers")
+    expect not paper.labels.any(label => is_in_box(label.at, box))
+    for x in left..=left + width by 8 {
+      for y in top..=top + height by 8 {
+        expect paper.color_at((x, y)) == "#fff"
+        expect not boxes[..index].any(other => is_in_box((x, y), other))
+      }
+    }
+  }
+}
+
+fn is_in_box(point: Point, box: [Int]) -> Bool {
+  0 <= point.0 - box[0] <= box[2] and 0 <= point.1 - box[1] <= box[3]
 }
 
 pub fn between(a: Point, b: Point) -> Point { ((a.0 + b.0) / 2, (a.1 + b.1) / 2) }

@@ -129,3 +129,10 @@ test "each picture in the legend is what its words say" {
   (x, y) = picture_beside(paper, "Path to the burst")
   expect looks.arrow(paper, (x, y)) is not none and paper.color_at((x, y + 16)) == art.leak_path
 }
+
+test "no map covers another, or anything else on its page" {
+  set_time_limit(120s)
+  made = puzzle.make(1, :easy)
+  inspector.expect_room_for_maps(sheet.svg(made))
+  inspector.expect_room_for_maps(svg(made))
+}
