@@ -23,14 +23,16 @@
   from the burst, and the next valve is at least a quarter as far again as any of them.
 - The nearest valves seem to surround the burst: some lie to its north, south, east and west. Each
   is the first valve on a way out of it, and there are only one or two such valves besides.
-- At least two of the answer's valves lie beyond that fence of first valves.
+- Each valve of that fence of first valves holds back some water, and at least two of the answer's
+  valves lie beyond it.
 - The buildings always matter: some set no larger than the answer dries the burst and a building.
 - A crossing always matters: with the answer closed, a wet pipe crosses a dry one.
 - Every main is on a loop, apart from the one that leads to each reservoir and building. That one
   has no valve.
-- There's at most one valve between two junctions.
+- A main has at most one valve from one junction to the next.
 - A hop arches to the north, unless there's a valve just north of it. Then it arches to the south,
   so that the lower pipe shows on both sides.
+- The leak's arrows point toward the burst. A main with a valve has none, and nor has a reservoir's.
 - Valves are lettered in reading order, with no I or O.
 - A seed is any 64-bit whole number. A change to the layout, the adjusting or the solver's order can
   change every seed's puzzle, and then sheets that are already printed need the old program.
