@@ -109,6 +109,14 @@ test "solving the sheet by trying every set gives the key's answer, and the key 
   expect named_dry.split_text(", ").map(name => "{name}").sorted() == dry_names(short)
 }
 
+test "the lower pipe shows on both sides of a hop that the leak passes under" {
+  set_time_limit(120s)
+  near = reader.maps(svg(puzzle.make(11, :easy)))[1]
+  crossing = (376, 296)
+  expect near.leak.has(crossing)
+  looks.expect_clear_hop(near.canvas, crossing, art.wet_pipe, art.wet_pipe)
+}
+
 fn picture_beside(page: Canvas, words: Str) -> Point {
   (x, y) = page.find(words)
   (x - 36, y - 5)

@@ -67,11 +67,12 @@ pub fn expect_clear_hop(canvas: Canvas, center: Point, under: Str, over: Str) {
   top = (x, y - 32 + stripes[..gap + 2].sum(((_, length)) => length) + seen[3].1 / 2)
   expect (top.1 - y).abs() > 11
 
-  // Its water runs unbroken from west to east, and none of its ink touches the lower pipe.
+  // Its water runs unbroken from west to east, and none of its ink touches the lower pipe. The
+  // leak's band lies under both, so it isn't ink.
   near = canvas.around(center, 32)
   water = spread(near, center, top, color => color == over)
   expect water.has((x - 22, y)) and water.has((x + 22, y))
-  inked = spread(near, center, top, color => color != art.ground)
+  inked = spread(near, center, top, color => color != art.ground and color != art.leak_path)
   expect inked.count(((column, _)) => column == x) == seen[2..5].sum(((_, length)) => length)
 }
 
