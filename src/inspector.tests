@@ -131,15 +131,12 @@ fn expect_real_leak(drawing: Drawing) {
   expect halfway.all(point => drawing.pieces.any(piece => piece.ends_at(point)))
 }
 
-// The leak's band and arrows lie over a hop on its path, so those hops are left out.
 fn expect_clear_hops(drawing: Drawing) {
   for hop in drawing.pieces.filter(piece => piece.is_hop) {
     center = between(hop.start, hop.end)
     under = drawing.pieces.first_where(piece => between(piece.start, piece.end) == center)
       else panic("a lower pipe")
-    if not drawing.leak.has(center) {
-      looks.expect_clear_hop(drawing.canvas, center, under.color, hop.color)
-    }
+    looks.expect_clear_hop(drawing.canvas, center, under.color, hop.color)
   }
 }
 

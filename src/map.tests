@@ -10,8 +10,12 @@ import ./reader { Drawing }
 const frame = Frame { x: 0, y: 0, width: 500, height: 500 }
 
 // Each of the two mains can have a valve just before the crossing, just after it, or not at all.
-test "a crossing is unmistakable, whichever valves are beside it" {
+// The leak comes from any side and goes to any side, which it only reaches by going straight on.
+test "a crossing is unmistakable, whichever valves are beside it and however the leak passes" {
   set_time_limit(120s)
+  ends = [(0, 2), (2, 0), (4, 2), (2, 4)].map(((column, row)) => Spot { column, row })
+  source = each(0..4)
+  (reservoir, burst) = (ends[source], ends[(source + each(1..4)) % 4])
   crossing = Spot { column: 2, row: 2 }
   valves = [(2, each(0, 1, 2)), (each(0, 1, 2), 2)]
   var town = Town.grid(5, 5)
@@ -22,8 +26,8 @@ test "a crossing is unmistakable, whichever valves are beside it" {
   })
 
   town.set_site(crossing, :crossing)
-  town.set_site(Spot { column: 0, row: 2 }, :reservoir)
-  town.set_site(Spot { column: 2, row: 4 }, :burst)
+  town.set_site(reservoir, :reservoir)
+  town.set_site(burst, :burst)
   for edit main in town.mains {
     start = (main.from.column, main.from.row)
     main.has_valve = main.touches(crossing) and start == valves[Int(main.runs_east())]
@@ -34,7 +38,13 @@ test "a crossing is unmistakable, whichever valves are beside it" {
   closed: List<Size> = if each(false, true) { network.valves() } else { [] }
   svg = Scene { town, seed: 1, closed, flow: network.flow([]) }.draw(frame).xml()
   Point { x, y } = position(crossing)
-  looks.expect_clear_hop(canvas.paint(svg), (x, y), art.dry_pipe, art.wet_pipe)
+  (under, over) = if reservoir.row == 2 {
+    (art.dry_pipe, art.wet_pipe)
+  } else {
+    (art.wet_pipe, art.dry_pipe)
+  }
+
+  looks.expect_clear_hop(canvas.paint(svg), (x, y), under, over)
 }
 
 // A town such as the adjusting passes through. It's far quicker to make than a puzzle.
