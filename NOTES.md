@@ -33,6 +33,7 @@
 - A hop arches to the north, unless there's a valve just north of it. Then it arches to the south,
   so that the lower pipe shows on both sides.
 - The leak's arrows point toward the burst. A main with a valve has none, and nor has a reservoir's.
+  An arrow stands back from a hop's arch, so that the lower pipe shows between them.
 - Valves are lettered in reading order, with no I or O.
 - A seed is any 64-bit whole number. A change to the layout, the adjusting or the solver's order can
   change every seed's puzzle, and then sheets that are already printed need the old program.

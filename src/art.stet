@@ -107,7 +107,7 @@ pub fn supply_badge(is_wet: Bool) -> Html {
 }
 
 pub fn arrow(degrees: Int) -> Html {
-  "<path d='M-9-13 13 0-9 13Z' transform='rotate({degrees})' fill='#fff' stroke='{ink}' stroke-width='3' stroke-linejoin='round'/>"
+  "<path d='M-11-13 11 0-11 13Z' transform='rotate({degrees})' fill='#fff' stroke='{ink}' stroke-width='3' stroke-linejoin='round'/>"
 }
 
 pub fn leak_band(path: Str) -> Html {

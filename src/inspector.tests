@@ -174,6 +174,23 @@ fn expect_arrows_to_burst(drawing: Drawing) {
   }
 
   for end in Set.of(drawing.pieces.flat_map(piece => [piece.start, piece.end])) {
-    expect looks.arrow(drawing.canvas.around(end, 10), end) == headings.get(end)
+    expect arrow_on(drawing, end) == headings.get(end)
   }
+}
+
+// Returns the way that the arrow at a main's middle points. One that's just north or south of a hop
+// may be a little off the middle, to leave the hop room.
+pub fn arrow_on(drawing: Drawing, middle: Point) -> Point? {
+  (x, y) = middle
+  is_beside_hop = drawing.pieces.any(piece => {
+    piece.is_hop and [(x, y - 40), (x, y + 40)].has(between(piece.start, piece.end))
+  })
+
+  slack = if is_beside_hop and not drawing.points("valve").has(middle) { 6 } else { 0 }
+  near = drawing.canvas.around(middle, 10 + slack)
+  for shift in -slack..=slack {
+    if looks.arrow(near, (x, y + shift)) is some(heading) { return heading }
+  }
+
+  none
 }

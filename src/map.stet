@@ -9,6 +9,7 @@ import ./town { Main, Spot, Town }
 const block = 80
 const half_block = block / 2
 const margin = 56
+const arrow_setback = 6
 
 // I and O would pass for digits.
 const letters = "ABCDEFGHJKLMNPQRSTUVWXYZ"
@@ -93,6 +94,20 @@ fn bow_at(town: Town, crossing: Spot) -> Bow {
   if is_crowded { :south } else { :north }
 }
 
+// An arrow is halfway along its main, but stands back from an arch, so that the lower pipe shows
+// between the two.
+fn arrow_position(town: Town, main: Main) -> Point {
+  Point { x, y } = middle(main)
+  if main.runs_east() { return Point { x, y } }
+  if has_arch(town, main.to, :north) { return Point { x, y: y - arrow_setback } }
+  if has_arch(town, main.from, :south) { return Point { x, y: y + arrow_setback } }
+  Point { x, y }
+}
+
+fn has_arch(town: Town, spot: Spot, bow: Bow) -> Bool {
+  town.site(spot) is :crossing and bow_at(town, spot) == bow
+}
+
 // What a map shows. The sheet's has no flow, so that it gives nothing away.
 data Scene { town: Town, seed: Int, closed: List<Size> = [], flow: Flow? = none }
 
@@ -165,7 +180,10 @@ fn Scene.leak(self) -> (Html, List<Html>) {
     main = @town.mains[index]
     heading = (if main.runs_east() { 0 } else { 90 }) + (if spot == main.to { 0 } else { 180 })
     has_room = not main.has_valve and not @town.is_spur(main)
-    if has_room { arrows.push(placed(middle(main), art.arrow(heading))) }
+    if has_room {
+      arrows.push(placed(arrow_position(@town, main), art.arrow(heading)))
+    }
+
     spot = if spot == main.to { main.from } else { main.to }
     path.add(" L {position(spot)}")
   }
