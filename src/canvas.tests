@@ -1,8 +1,9 @@
 // Works out which color an SVG has at a point, so that a test can see what a visitor sees, and not
 // what the markup calls it. It calls none of the program's code. It treats every shape as solid and
-// every rectangle as square-cornered, leaves out any SVG inside this one, and doesn't paint text.
+// every rectangle as square-cornered, leaves out any SVG inside this one, and only measures text.
 import math { tau }
 import vectors { Vec2, vec2 }
+import ./font
 
 pub type Point = (Int, Int)
 type Vector = Vec2<F64>
@@ -20,7 +21,8 @@ data Style {
 // `low` and `high` are the corners of a box that holds all of the shape.
 data Shape { outline: List<Vector>, style: Style, low: Vector, high: Vector }
 
-pub data Label { at: Point, words: Text }
+// A line of text, with the corners of the box from the tops of its capitals to its baseline.
+pub data Label { at: Point, words: Text, low: Point, high: Point }
 
 pub type Canvas { shapes: List<Shape> = [], pub readonly labels: List<Label> = [] }
 
@@ -40,16 +42,27 @@ pub fn paint(svg: Str) -> Canvas {
       "path" => for outline in outlines(attribute(tag, "d") else "") { canvas.add(outline, style) }
       "circle" => canvas.add(arc(pair(tag, "cx", "cy"), number(tag, "r"), 0.0, tau), style)
       "rect" => canvas.add(rectangle(pair(tag, "x", "y"), pair(tag, "width", "height")), style)
-      "text" => {
-        at = rounded(style.place(pair(tag, "x", "y")))
-        canvas.labels.push(Label { at, words: content })
-      }
+      "text" => canvas.labels.push(measured(content, tag, style))
       "svg" | "/svg" | "title" | "/title" | "/text" => {}
       else => panic("an element that can be painted")
     }
   }
 
   canvas
+}
+
+fn measured(words: Str, tag: Str, style: Style) -> Label {
+  at = style.place(pair(tag, "x", "y"))
+  size = attribute(tag, "font-size")?.to_float() else panic("a size")
+  width = font.width(words, size, attribute(tag, "font-weight") == "bold")
+  left = match attribute(tag, "text-anchor") else "start" {
+    "middle" => at.x - width / 2.0
+    "end" => at.x - width
+    else => at.x
+  }
+
+  (low, high) = (vec2(left, at.y - 0.73 * size), vec2(left + width, at.y))
+  Label { at: rounded(at), words, low: rounded(low), high: rounded(high) }
 }
 
 pub fn Canvas.color_at(self, point: Point) -> Text {

@@ -144,3 +144,11 @@ test "no map covers another, or anything else on its page" {
   inspector.expect_room_for_maps(sheet.svg(made))
   inspector.expect_room_for_maps(svg(made))
 }
+
+test "the first mistake's words stop short of the second's, in a wide font too" {
+  set_time_limit(120s)
+  paper = canvas.paint(svg(puzzle.make(85, :medium)))
+  first = paper.labels.first_where(label => label.words.starts_with("a way in"))
+    else panic("the first mistake's words")
+  expect first.high.0 + 10 <= paper.find("But that also cuts off the water to").0
+}

@@ -35,3 +35,11 @@ test "there's one blank for each valve in the answer, and the words give that nu
   stripes = paper.stripes((left, row), (799, row))
   expect stripes.count(((color, width)) => looks.shade(color) is :white and width >= 40) == count
 }
+
+test "the instructions end before the paper does, in a wide font too" {
+  set_time_limit(120s)
+  paper = canvas.paint(svg(puzzle.make(1, :easy)))
+  first = paper.labels.first_where(label => label.words.starts_with("A water main has burst!"))
+    else panic("the instructions")
+  expect first.high.0 <= 780
+}
