@@ -1,6 +1,6 @@
 // Checks that a map is clear, and agrees with itself, from nothing but what's drawn on it.
 import ./art
-import ./canvas
+import ./canvas { Canvas }
 import ./level { Level }
 import ./looks { Look }
 import ./reader { Drawing, Point }
@@ -12,6 +12,7 @@ pub fn expect_unsolved(drawing: Drawing, level: Level) {
   expect_clear_hops(drawing)
   expect_true_pictures(drawing, :running_burst)
   expect_arrows_to_burst(drawing)
+  expect_room_for_words(drawing.canvas)
   expect drawing.pieces.all(piece => piece.color == art.plain_pipe) and drawing.leak.is_empty()
   expect ["closed", "supplied", "cut-off"].all(class => drawing.points(class).is_empty())
 }
@@ -23,6 +24,7 @@ pub fn expect_true_flow(drawing: Drawing, level: Level) {
   expect_true_colors(drawing)
   expect_true_pictures(drawing, if drawing.leak.is_empty() { :dry_burst } else { :running_burst })
   expect_arrows_to_burst(drawing)
+  expect_room_for_words(drawing.canvas)
   if not drawing.leak.is_empty() { expect_real_leak(drawing) }
 }
 
@@ -37,7 +39,13 @@ pub fn expect_room_for_maps(svg: Str) {
 
   for index, box in boxes {
     [left, top, width, height] = box else panic("four numbers")
-    expect not paper.labels.any(label => is_in_box(label.at, box))
+    expect not paper.labels.any(label => {
+      label.low.0 <= left + width
+        and left <= label.high.0
+        and label.low.1 <= top + height
+        and top <= label.high.1
+    })
+
     for x in left..=left + width by 8 {
       for y in top..=top + height by 8 {
         expect paper.color_at((x, y)) == "#fff"
@@ -49,6 +57,28 @@ pub fn expect_room_for_maps(svg: Str) {
 
 fn is_in_box(point: Point, box: [Int]) -> Bool {
   0 <= point.0 - box[0] <= box[2] and 0 <= point.1 - box[1] <= box[3]
+}
+
+// Each line of text lies wholly on one color, so it's on the paper and crosses no picture. Lines
+// that are side by side are two spaces apart, so that they don't read as one.
+pub fn expect_room_for_words(paper: Canvas) {
+  lines = paper.labels.filter(label => not label.words.is_empty())
+  for index, line in lines {
+    (low, high) = (line.low, line.high)
+    center = between(low, high)
+    near = paper.around(center, max(high.0 - center.0, high.1 - center.1) + 1)
+    color = near.color_at(center)
+    expect color != "none"
+    for y in [low.1, center.1, high.1] {
+      for x in low.0..high.0 + 3 by 3 {
+        expect (line.words, near.color_at((min(x, high.0), y))) == (line.words, color)
+      }
+    }
+
+    for other in lines[..index].filter(each => each.low.1 <= high.1 and low.1 <= each.high.1) {
+      expect other.high.0 + 10 <= low.0 or high.0 + 10 <= other.low.0
+    }
+  }
 }
 
 pub fn between(a: Point, b: Point) -> Point { ((a.0 + b.0) / 2, (a.1 + b.1) / 2) }

@@ -73,6 +73,7 @@ test "solving the sheet by trying every set gives the key's answer, and the key 
   [town] = reader.maps(sheet_svg) else panic("the sheet has one map")
   [solved, near, short] = reader.maps(key_svg) else panic("the key has three maps")
 
+  for source in [sheet_svg, key_svg] { inspector.expect_room_for_words(canvas.paint(source)) }
   inspector.expect_unsolved(town, level)
   valves = town.points("valve")
   expect Set.of(town.letters(valves)).size == valves.size
@@ -143,6 +144,14 @@ test "no map covers another, or anything else on its page" {
   made = puzzle.make(1, :easy)
   inspector.expect_room_for_maps(sheet.svg(made))
   inspector.expect_room_for_maps(svg(made))
+}
+
+test "the longest seed has room beside the title" {
+  set_time_limit(120s)
+  made = puzzle.make(Int.min_value(), :medium)
+  for source in [sheet.svg(made), svg(made)] {
+    inspector.expect_room_for_words(canvas.paint(source))
+  }
 }
 
 test "the first mistake's words stop short of the second's, in a wide font too" {
