@@ -81,5 +81,5 @@ fn shortcut(puzzle: Puzzle) -> Html {
 
 fn mistake(x: Int, puzzle: Puzzle, closed: [Size], title: Str, reason: [Text]) -> Html {
   picture = map.with_closed(puzzle, closed, Frame { x, y: 654, width: 372, height: 332 })
-  "{page.lines(x, 642, :heading, [title])}{picture}{page.lines(x, 1008, :body, reason)}"
+  "{page.lines(x, 642, :heading, [title])}{picture}{page.lines(x, 1008, :small, reason)}"
 }

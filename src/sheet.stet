@@ -8,9 +8,9 @@ import ./puzzle { Puzzle }
 pub fn svg(puzzle: Puzzle) -> Text {
   count = puzzle.level.answer_size()
   story = page.lines(20, 97, :body, [
-    "A water main has burst! Close as few valves as you can, so that no water can get from a reservoir",
-    "to the burst. But take care: every named building must still get water from a reservoir.",
-    "Water flows either way along a pipe, and only a closed valve stops it.",
+    "A water main has burst! Close as few valves as you can, so that no water can get from",
+    "a reservoir to the burst. But take care: every named building must still get water from",
+    "a reservoir. Water flows either way along a pipe, and only a closed valve stops it.",
   ])
   town = map.unsolved(puzzle, Frame { x: 20, y: 156, width: 760, height: 676 })
   page.document(puzzle, "Shut Off the Leak", "{story}{town}{legend()}{answer_blanks(count)}")
