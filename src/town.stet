@@ -65,6 +65,7 @@ pub fn Town.spots_with(self, is_wanted: fn(Site) -> Bool) -> List<Spot> {
 
 pub fn Town.burst(self) -> Spot {
   claim @site(result) is :burst
+  claim if @sites.size == @columns * @rows { @has_spot(result) }
 
   @spots_with(site => site is :burst).first() else panic("a town has a burst")
 }
@@ -115,6 +116,15 @@ pub proof fn ends_join(town: Town, one: Main, one_end: Spot, other: Main, other_
         or (one.from.row == one.to.row) == (other.from.row == other.to.row)))
 }
 
+spec fn Town.has_true_end(self, network: Network, main: Main, end: Spot) -> Bool {
+  place = @end_place(main, end)
+  if @has_spot(end) {
+    network.reservoirs.has(place) == (@site(end) is :reservoir)
+      and network.buildings.has(place) == (@site(end) is :building(_))
+      and (network.burst == place) == (end == @burst())
+  }
+}
+
 // The network's pipes are the town's mains, in the same order.
 pub fn Town.network(self) -> Network {
   claim result.pipes.size == @mains.size
@@ -130,6 +140,11 @@ pub fn Town.network(self) -> Network {
       result.reservoirs.has(@place(spot)) == (@site(spot) is :reservoir)
         and result.buildings.has(@place(spot)) == (@site(spot) is :building(_))
     }
+  }
+
+  // A main's end is at a reservoir, a building or the burst just where the town has one.
+  claim every main in @mains {
+    @has_true_end(result, main, main.from) and @has_true_end(result, main, main.to)
   }
 
   Network {
