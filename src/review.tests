@@ -8,3 +8,10 @@ test "a fence valve with no water behind it is a flaw" {
   expect fence_flaws(network, [0, 1], [0]).is_empty()
   expect fence_flaws(network, [0, 1, 2], [0]) == [Flaw.needless_fence_valve]
 }
+
+// Sheets that are already printed need their keys. A new weight may move just one town in a
+// hundred, which test/pinned.sh would miss. If this fails, mend the program and not the list.
+test "the flaws keep the weights that printed sheets were made with" {
+  weights = Flaw.all.map(flaw => flaw.weight)
+  expect weights == [2000, 100, 100, 100, 100, 100, 100, 100, 20, 20, 6, 3, 3, 2]
+}
