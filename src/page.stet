@@ -26,7 +26,7 @@ pub fn legend_picture(x: Int, y: Int, picture: Html) -> Html {
 
 // Joins words as in "A, B and C".
 pub fn listed(words: [Text]) -> Text {
-  last = words.last() else return ""
+  last = words.last() else panic("a list has at least one word")
   if words.size == 1 { last } else { "{words[..words.size - 1].join(", ")} and {last}" }
 }
 
