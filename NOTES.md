@@ -5,8 +5,12 @@
   burst, if the mistake is to fail outright. That fence dries the least of the town that any answer
   can, so it works whenever anything does, and is only wasteful. We take the nearest ones to be the
   valves closest to the burst on the paper, as many as the answer has. The key covers both readings.
+  Measured along the pipes instead, another valve is nearer in about a quarter of the puzzles.
 - **Should the sheet say how many valves it takes?** We assume so, since a visitor at home can't
   otherwise tell when to stop looking.
+- **Should a page say which edition of the program made it?** It gives just the seed and level, so
+  if a later change moves a town, nothing but the map shows that a new key doesn't fit an old sheet.
+  We assume that towns never change. The alternative is an edition number beside the seed.
 
 ## Rules that must always hold
 1. With the answer's valves closed, no open path joins the burst to a reservoir.
