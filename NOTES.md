@@ -1,16 +1,7 @@
 # Notes
 
 ## Open questions about the spec
-- **Which valves are "the nearest ones"?** They can't be the first valve on every pipe out of the
-  burst, if the mistake is to fail outright. That fence dries the least of the town that any answer
-  can, so it works whenever anything does, and is only wasteful. We take the nearest ones to be the
-  valves closest to the burst on the paper, as many as the answer has. The key covers both readings.
-  Measured along the pipes instead, another valve is nearer in about a quarter of the puzzles.
-- **Should the sheet say how many valves it takes?** We assume so, since a visitor at home can't
-  otherwise tell when to stop looking.
-- **Should a page say which edition of the program made it?** It gives just the seed and level, so
-  if a later change moves a town, nothing but the map shows that a new key doesn't fit an old sheet.
-  We assume that towns never change. The alternative is an edition number beside the seed.
+None.
 
 ## Rules that must always hold
 1. With the answer's valves closed, no open path joins the burst to a reservoir.
@@ -19,12 +10,19 @@
 4. Closing the nearest valves is a mistake, and the key shows a real path by which the water still
    gets to the burst.
 5. The picture is the puzzle: pipes that cross without joining can't be taken for pipes that join,
-   and the key colors a pipe wet exactly when water reaches it.
-6. The same seed and level always give the same town, so a key printed later fits its sheet.
+   and a key or a mark colors a pipe wet exactly when water reaches it.
+6. A seed's town never changes at any level, so a key or a mark printed later fits its sheet. That's
+   why pages have no edition number. Every sheet and key also stays exactly as it is.
+7. Every line of a mark is true of the sheet's town, and its map shows the same. Only the one answer
+   is ever called the answer.
+8. From any try, following the hints reaches the answer, and never touches a valve twice.
+9. Without `--hint`, nothing on a mark but its lines points to the answer.
 
 ## Other rules
-- "Nearest" is in a straight line on the paper. Each of the nearest valves is less than two blocks
-  from the burst, and the next valve is at least a quarter as far again as any of them.
+- The sheet says how many valves it takes.
+- The nearest valves are those closest to the burst in a straight line on the paper, as many as the
+  answer has. Each is less than two blocks from the burst, and the next valve is at least a quarter
+  as far again as any of them.
 - The nearest valves seem to surround the burst: some lie to its north, south, east and west. Each
   is the first valve on a way out of it, and there are only one or two such valves besides.
 - Each valve of that fence of first valves holds back some water, and at least two of the answer's
@@ -37,7 +35,16 @@
 - A hop arches to the north, unless there's a valve just north of it. Then it arches to the south,
   so that the lower pipe shows on both sides.
 - The leak's arrows point toward the burst. A main with a valve has none, and nor has a reservoir's.
-  An arrow stands back from a hop's arch, so that the lower pipe shows between them.
+  An arrow is at the very middle of its main, unless a hop arches toward it. Then it stands back by
+  6 units, of which a block has 80, so that the lower pipe shows between them.
 - Valves are lettered in reading order, with no I or O.
-- A seed is any 64-bit whole number. A change to the layout, the adjusting or the solver's order can
-  change every seed's puzzle, and then sheets that are already printed need the old program.
+- A seed is any 64-bit whole number.
+- A mark's route is the open path from any reservoir that passes the fewest valves. In a tie, it's
+  the one whose letters, from reservoir to burst, come first in the alphabet. Of the paths through
+  just those valves, the map draws a shortest. So it may differ from the key's path for the same
+  valves, which is a shortest of all.
+- A mark lists valves and buildings alphabetically, except for the route's valves.
+- While the burst runs, the hint is to close the last of the answer's valves on the route. Once it's
+  dry, the hint is to open the alphabetically first closed valve that isn't in the answer.
+- A try ignores only commas and plain spaces, so a tab or an accented letter is refused. The message
+  names the first character that's wrong, and gives a letter as a capital.
