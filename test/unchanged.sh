@@ -1,0 +1,29 @@
+#!/bin/sh
+# Every sheet and key has to stay exactly as it is, though a mark shares their drawing code.
+# If this fails, mend the program and not the table below.
+set -eu
+
+checksum() { "$PROGRAM" "$@" | cksum | cut -d ' ' -f 1; }
+
+# Each row has a seed, a level, and the checksums of its whole sheet and key.
+status=0
+while read -r seed level pinned; do
+  found="$(checksum "$seed" --level "$level") $(checksum "$seed" --level "$level" --key)"
+  if [ "$found" != "$pinned" ]; then
+    echo "seed $seed has a different $level sheet or key: $found"
+    status=1
+  fi
+done <<'PAGES'
+1 easy 1910778471 2960887786
+2 easy 1526162597 783162457
+3 easy 3241207389 685105866
+11 easy 468432280 3029475390
+8 medium 815367688 1652496588
+12 medium 1015826981 3633961685
+85 medium 1295467771 1863048515
+-9223372036854775808 medium 2079555139 1334308874
+3 hard 2561960189 782633246
+18 hard 924983903 2237824303
+PAGES
+
+exit "$status"
