@@ -203,24 +203,26 @@ fn expect_arrows_to_burst(drawing: Drawing) {
     expect drawing.canvas.color_at((x + 17 * heading.1, y + 17 * heading.0)) == art.leak_path
   }
 
+  expect drawing.arrow_count == headings.size
   for end in Set.of(drawing.pieces.flat_map(piece => [piece.start, piece.end])) {
-    expect arrow_on(drawing, end) == headings.get(end)
+    at = arrow_place(drawing, end)
+    near = drawing.canvas.around(at, 10)
+    expect looks.arrow(near, at) == headings.get(end)
+    if headings.get(end) is some(heading) { looks.expect_centered_arrow(near, at, heading) }
   }
 }
 
-// Returns the way that the arrow at a main's middle points. One that's just north or south of a hop
-// may be a little off the middle, to leave the hop room.
-pub fn arrow_on(drawing: Drawing, middle: Point) -> Point? {
+// Returns the one place for a main's arrow: its middle, or 6 units back from there if a hop arches
+// toward it. The outer edge of an arch is 22 units from its crossing.
+pub fn arrow_place(drawing: Drawing, middle: Point) -> Point {
   (x, y) = middle
-  is_beside_hop = drawing.pieces.any(piece => {
-    piece.is_hop and [(x, y - 40), (x, y + 40)].has(between(piece.start, piece.end))
-  })
-
-  slack = if is_beside_hop and not drawing.points("valve").has(middle) { 6 } else { 0 }
-  near = drawing.canvas.around(middle, 10 + slack)
-  for shift in -slack..=slack {
-    if looks.arrow(near, (x, y + shift)) is some(heading) { return heading }
+  for south in [1, -1] {
+    crossing = (x, y + 40 * south)
+    has_hop = drawing.pieces.any(hop => hop.is_hop and between(hop.start, hop.end) == crossing)
+    if has_hop and drawing.canvas.color_at((x, crossing.1 - 22 * south)) == art.ink {
+      return (x, y - 6 * south)
+    }
   }
 
-  none
+  middle
 }

@@ -97,7 +97,8 @@ test "solving the sheet by trying every set gives the key's answer, and the key 
   expect_closed_are_nearest(near)
 
   // The key says to follow the arrows, so the last of them has to lead into the burst.
-  expect inspector.arrow_on(near, inspector.between(near.leak[0], near.leak[1])) is not none
+  last_arrow = inspector.arrow_place(near, inspector.between(near.leak[0], near.leak[1]))
+  expect looks.arrow(near.canvas, last_arrow) is not none
   missed = letters_in(reader.between(key_svg, "Closing ", " too"))
   fence = near.points("closed") + valves.filter(valve => missed.has(town.letters([valve])[0]))
   expect zones.works(fence) and key_svg.contains("makes {fence.size} valves, not {count}.")

@@ -49,6 +49,16 @@ pub fn arrow(canvas: Canvas, at: Point) -> Point? {
   })
 }
 
+// `arrow` still knows one that's a little out of place. This finds the edges of its white, so one
+// that's a single unit off fails.
+pub fn expect_centered_arrow(canvas: Canvas, at: Point, heading: Point) {
+  (x, y) = heading
+  for step in -10..=10 {
+    expect (canvas.color_at((at.0 + step * x, at.1 + step * y)) == "#fff") == (-9 <= step <= 8)
+    expect (canvas.color_at((at.0 - step * y, at.1 + step * x)) == "#fff") == (-4 <= step <= 4)
+  }
+}
+
 // Checks the crossing at `center` between a north-south pipe of the color `under` and an east-west
 // one of the color `over`.
 pub fn expect_clear_hop(canvas: Canvas, center: Point, under: Str, over: Str) {

@@ -10,7 +10,13 @@ pub fn Piece.ends_at(self, point: Point) -> Bool { point == @start or point == @
 
 pub data Symbol { at: Point, class: Text, label: Text }
 
-pub data Drawing { pieces: List<Piece>, symbols: List<Symbol>, leak: List<Point>, canvas: Canvas }
+pub data Drawing {
+  pieces: List<Piece>,
+  symbols: List<Symbol>,
+  leak: List<Point>,
+  arrow_count: Int,
+  canvas: Canvas,
+}
 
 // Returns what follows each `marker`, up to the next one.
 pub fn after_each(text: Str, marker: Str) -> List<Text> {
@@ -50,6 +56,7 @@ pub fn maps(svg: Str) -> List<Drawing> {
       pieces: after_each(source, "<path class='pipe' d='").map(each => piece(each)),
       symbols: after_each(source, "<g transform='translate(").map(each => symbol(each)),
       leak: List.filled_by(steps.size / 3, step => point(steps[3 * step + 1], steps[3 * step + 2])),
+      arrow_count: source.count("transform='rotate("),
       canvas: canvas.paint("<svg{source}"),
     }
   })
