@@ -8,7 +8,7 @@ pub spec fn works(network: Network, closed: [Size]) -> Bool {
     and every building in network.buildings { network.is_supplied(closed, building) }
 }
 
-spec fn are_valves(network: Network, closed: [Size]) -> Bool {
+pub spec fn are_valves(network: Network, closed: [Size]) -> Bool {
   every valve in closed {
     valve < network.pipes.size and network.pipes[valve].has_valve
   }
