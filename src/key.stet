@@ -2,9 +2,8 @@
 import markup
 import ./art
 import ./map { Frame }
-import ./page
+import ./page { named }
 import ./puzzle { Puzzle }
-import ./town { Town }
 
 pub fn svg(puzzle: Puzzle) -> Text {
   page.document(
@@ -12,10 +11,6 @@ pub fn svg(puzzle: Puzzle) -> Text {
     "Shut Off the Leak: Key",
     "{answer(puzzle)}{nearest(puzzle)}{shortcut(puzzle)}",
   )
-}
-
-fn named(town: Town, valves: [Size]) -> Text {
-  page.listed(valves.map(valve => "{map.letter(town, valve)}").sorted())
 }
 
 fn answer(puzzle: Puzzle) -> Html {
@@ -66,16 +61,10 @@ fn nearest(puzzle: Puzzle) -> Html {
 fn shortcut(puzzle: Puzzle) -> Html {
   town = puzzle.town
   closed = puzzle.findings.shortcut
-  flow = town.network().flow(closed)
-  cut_off = town.spots().filter_map(spot => {
-    :building(kind) = town.site(spot) else return none
-    if flow.is_wet(town.place(spot)) { none } else { kind.title.lower_ascii() }
-  })
-
   mistake(408, puzzle, closed, "Why mind the buildings?", [
     "Close {named(town, closed)}, and the burst runs dry.",
     "But that also cuts off the water to",
-    "the {page.listed(cut_off)}.",
+    "the {page.listed(page.cut_off(town, closed))}.",
   ])
 }
 

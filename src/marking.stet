@@ -1,4 +1,4 @@
-// Judges a visitor's try, and picks a hint for it.
+// Reads a visitor's try, judges it, and picks a hint for it.
 import ./map
 import ./network { Network, Trail, path_supplies }
 import ./puzzle { Puzzle }
@@ -27,6 +27,24 @@ fn letters_of(town: Town) -> List<u8> {
   List.filled_by(town.mains.size, index => {
     if town.mains[index].has_valve { map.letter(town, index)[0] } else { ' ' }
   })
+}
+
+pub type BadTry = not_a_letter(Char) | no_such_valve(Char)
+
+// Returns the valves that a try such as "u, m l,Gg" closes.
+pub fn read_try(town: Town, typed: Str) -> List<Size> {
+  claim if succeeds { is_valve_set(town.network(), result) }
+
+  letters = letters_of(town)
+  for char in typed.chars {
+    if char is ',' | ' ' { continue }
+    capital = char.upper_ascii()
+    if capital is not 'A'..='Z' { fail BadTry.not_a_letter(char) }
+    if not letters.any(letter => Char(letter) == capital) { fail BadTry.no_such_valve(capital) }
+  }
+
+  capitals = typed.upper_ascii()
+  town.network().valves().filter(valve => capitals.bytes.has(letters[valve]))
 }
 
 pub fn judge(puzzle: Puzzle, closed: [Size]) -> Mark {

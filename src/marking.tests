@@ -1,19 +1,34 @@
-import ./level { Level }
 import ./puzzle
 
-fn valves_of(town: Town, letters: Str) -> List<Size> {
-  town.network().valves().filter(valve => letters.contains(map.letter(town, valve)))
+test "a try's letters come in any order and case, with any commas and spaces" {
+  set_time_limit(120s)
+  town = puzzle.make(11, :easy).town
+  expect read_try(town, "n, b k,Bb").map(valve => "{map.letter(town, valve)}").sorted()
+    == ["B", "K", "N"]
+  expect read_try(town, "").is_empty() and read_try(town, " , ").is_empty()
+}
+
+test "any other character is refused, and so is a letter that the map doesn't have" {
+  set_time_limit(120s)
+  town = puzzle.make(11, :easy).town
+  for char in "1;-@[`\{\t\néı\u{212a}\u{a0}".chars {
+    expect read_try(town, "A{char}B") fails BadTry.not_a_letter(char)
+  }
+
+  for char in "IOPZiopz".chars {
+    expect read_try(town, "A{char}B") fails BadTry.no_such_valve(char.upper_ascii())
+  }
 }
 
 test "a try is the answer, works with too many valves, or doesn't work" {
   set_time_limit(120s)
   made = puzzle.make(12, :medium)
   town = made.town
-  expect judge(made, valves_of(town, "GLMU")).verdict == :the_answer
-  expect judge(made, valves_of(town, "GLMUAB")).verdict == :too_many(valves_of(town, "AB"))
-  expect judge(made, valves_of(town, "GKLNU")).verdict == :too_many([])
-  expect judge(made, valves_of(town, "GKLN")).verdict == :not_yet
-  expect judge(made, valves_of(town, "GMTU")).verdict == :not_yet
+  expect judge(made, read_try(town, "GLMU")).verdict == :the_answer
+  expect judge(made, read_try(town, "GLMUAB")).verdict == :too_many(read_try(town, "AB"))
+  expect judge(made, read_try(town, "GKLNU")).verdict == :too_many([])
+  expect judge(made, read_try(town, "GKLN")).verdict == :not_yet
+  expect judge(made, read_try(town, "GMTU")).verdict == :not_yet
 }
 
 test "from every try on an easy town, the hints reach the answer and touch no valve twice" {

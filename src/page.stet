@@ -1,7 +1,9 @@
-// What the sheet and the key have in common. A page fits on both A4 and US Letter paper.
+// What the sheet, the key and a mark have in common. A page fits on both A4 and US Letter paper.
 import markup
 import ./art
+import ./map
 import ./puzzle { Puzzle }
+import ./town { Town }
 
 pub table Type | size: Int | weight: Str {
   title        | 36        | "bold"
@@ -25,9 +27,23 @@ pub fn legend_picture(x: Int, y: Int, picture: Html) -> Html {
 }
 
 // Joins words as in "A, B and C".
-pub fn listed(words: [Text]) -> Text {
+pub fn listed(words: [Text], joiner: Str = "and") -> Text {
   last = words.last() else panic("a list has at least one word")
-  if words.size == 1 { last } else { "{words[..words.size - 1].join(", ")} and {last}" }
+  if words.size == 1 { last } else { "{words[..words.size - 1].join(", ")} {joiner} {last}" }
+}
+
+// Lists valves by their letters, in alphabetical order.
+pub fn named(town: Town, valves: [Size], joiner: Str = "and") -> Text {
+  listed(valves.map(valve => "{map.letter(town, valve)}").sorted(), joiner)
+}
+
+// Returns the names of the buildings that these valves leave dry, in reading order.
+pub fn cut_off(town: Town, closed: [Size]) -> List<Text> {
+  flow = town.network().flow(closed)
+  town.spots().filter_map(spot => {
+    :building(kind) = town.site(spot) else return none
+    if flow.is_wet(town.place(spot)) { none } else { kind.title.lower_ascii() }
+  })
 }
 
 pub fn document(puzzle: Puzzle, title: Str, body: Html) -> Text {

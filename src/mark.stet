@@ -1,0 +1,57 @@
+// What a visitor is told about their own try.
+import ./map
+import ./marking { Mark }
+import ./page { named }
+import ./puzzle { Puzzle }
+import ./town { Town }
+
+pub fn words(puzzle: Puzzle, mark: Mark, with_hint: Bool) -> Text {
+  "{lines(puzzle, mark, with_hint).join("\n")}\n"
+}
+
+fn lines(puzzle: Puzzle, mark: Mark, with_hint: Bool) -> List<Text> {
+  town = puzzle.town
+  cut_off = page.cut_off(town, mark.closed).sorted()
+  var said: List<Text> = [
+    "You closed {if mark.closed.is_empty() { "no valves" } else { named(town, mark.closed) }}.",
+    burst_line(town, mark),
+    if cut_off.is_empty() {
+      "Every named building has water."
+    } else {
+      "You cut off the {page.listed(cut_off)}."
+    },
+  ]
+
+  match mark.verdict {
+    :the_answer => said.push("That is the answer!")
+    :not_yet => said.push("That does not work yet.")
+    :too_many(spare) => {
+      said.push("That works, but {puzzle.findings.answer.size} valves are enough.")
+      said.push(spare_line(town, spare))
+    }
+  }
+
+  if with_hint and mark.hint is some(hint) {
+    said.push(match hint {
+      :close(valve) => "Hint: close {map.letter(town, valve)}."
+      :open(valve) => "Hint: open {map.letter(town, valve)}."
+    })
+  }
+
+  said
+}
+
+fn burst_line(town: Town, mark: Mark) -> Text {
+  route = mark.route else return "The burst runs dry."
+  valves = route.reversed().filter(index => town.mains[index].has_valve)
+  letters = valves.map(valve => "{map.letter(town, valve)}")
+  "Water still gets to the burst, through {page.listed(letters)}."
+}
+
+fn spare_line(town: Town, spare: [Size]) -> Text {
+  if spare.is_empty() {
+    return "None of yours is spare, so look for a different set."
+  }
+
+  "You could open {named(town, spare, "or")} again."
+}
