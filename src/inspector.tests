@@ -17,7 +17,7 @@ pub fn expect_unsolved(drawing: Drawing, level: Level) {
   expect ["closed", "supplied", "cut-off"].all(class => drawing.points(class).is_empty())
 }
 
-// One of the key's maps, which shows where the water is with some valves closed.
+// A map from a key or a mark, which shows where the water is with some valves closed.
 pub fn expect_true_flow(drawing: Drawing, level: Level) {
   expect_clear_junctions(drawing, level)
   expect_clear_hops(drawing)
@@ -26,6 +26,26 @@ pub fn expect_true_flow(drawing: Drawing, level: Level) {
   expect_arrows_to_burst(drawing)
   expect_room_for_words(drawing.canvas)
   if not drawing.leak.is_empty() { expect_real_leak(drawing) }
+}
+
+fn picture_beside(page: Canvas, words: Str) -> Point {
+  (x, y) = page.find(words)
+  (x - 36, y - 5)
+}
+
+// Each picture in a key's or a mark's legend is what its words say.
+pub fn expect_true_legend(paper: Canvas) {
+  wet = paper.color_at(picture_beside(paper, "Wet pipe"))
+  dry = paper.color_at(picture_beside(paper, "Dry pipe"))
+  expect wet == art.wet_pipe and looks.shade(wet) == :blue
+  expect dry == art.dry_pipe and looks.shade(dry) == :pale
+  expect looks.look(paper, picture_beside(paper, "Closed valve")) == :closed_valve
+  expect looks.look(paper, picture_beside(paper, "Open valve")) == :open_valve
+  expect looks.look(paper, picture_beside(paper, "Has water")) == :tick
+  expect looks.look(paper, picture_beside(paper, "Has no water")) == :cross
+
+  (x, y) = picture_beside(paper, "Path to the burst")
+  expect looks.arrow(paper, (x, y)) is not none and paper.color_at((x, y + 16)) == art.leak_path
 }
 
 // Each map is on the page, and has its part of the paper to itself.

@@ -1,6 +1,5 @@
 // The answer, and two ways to go wrong.
 import markup
-import ./art
 import ./map { Frame }
 import ./page { named }
 import ./puzzle { Puzzle }
@@ -25,26 +24,8 @@ fn answer(puzzle: Puzzle) -> Html {
     "No smaller set works,",
     "and no other set of {closed.size}.",
   ])
-  "{heading}{town}{reason}{legend()}"
-}
-
-fn legend() -> List<Html> {
-  stub = "M -20 0 L 20 0"
-  entries: List<(Html, Text)> = [
-    (map.pipe(stub, art.wet_pipe), "Wet pipe"),
-    (map.pipe(stub, art.dry_pipe), "Dry pipe"),
-    (art.closed_valve(""), "Closed valve"),
-    (art.valve(""), "Open valve"),
-    (art.supply_badge(true), "Has water"),
-    (art.supply_badge(false), "Has no water"),
-    ("{art.leak_band("M -7 0 L 7 0")}{art.arrow(0)}", "Path to the burst"),
-  ]
-  List.filled_by(entries.size, index => {
-    (picture, words) = entries[index]
-    y = 300 + 45 * index
-    entry: Html = "{page.legend_picture(612, y, picture)}{page.lines(648, y + 5, :body, [words])}"
-    entry
-  })
+  legend = page.flow_legend(index => (612, 300 + 45 * index))
+  "{heading}{town}{reason}{legend}"
 }
 
 fn nearest(puzzle: Puzzle) -> Html {

@@ -1,11 +1,12 @@
 // These tests judge the two pages by what's drawn and written on them, and nothing else.
-import ./canvas { Canvas }
+import ./canvas
 import ./inspector
 import ./level { Level }
 import ./looks
 import ./puzzle
 import ./reader { Drawing, Point, Zones }
 import ./sheet
+import ./art
 
 // The letters in a sentence such as "close A, B and C".
 fn letters_in(sentence: Str) -> List<Text> {
@@ -119,25 +120,9 @@ test "the lower pipe shows on both sides of a hop that the leak passes under" {
   looks.expect_clear_hop(near.canvas, crossing, art.wet_pipe, art.wet_pipe)
 }
 
-fn picture_beside(page: Canvas, words: Str) -> Point {
-  (x, y) = page.find(words)
-  (x - 36, y - 5)
-}
-
 test "each picture in the legend is what its words say" {
   set_time_limit(120s)
-  paper = canvas.paint(svg(puzzle.make(1, :easy)))
-  wet = paper.color_at(picture_beside(paper, "Wet pipe"))
-  dry = paper.color_at(picture_beside(paper, "Dry pipe"))
-  expect wet == art.wet_pipe and looks.shade(wet) == :blue
-  expect dry == art.dry_pipe and looks.shade(dry) == :pale
-  expect looks.look(paper, picture_beside(paper, "Closed valve")) == :closed_valve
-  expect looks.look(paper, picture_beside(paper, "Open valve")) == :open_valve
-  expect looks.look(paper, picture_beside(paper, "Has water")) == :tick
-  expect looks.look(paper, picture_beside(paper, "Has no water")) == :cross
-
-  (x, y) = picture_beside(paper, "Path to the burst")
-  expect looks.arrow(paper, (x, y)) is not none and paper.color_at((x, y + 16)) == art.leak_path
+  inspector.expect_true_legend(canvas.paint(svg(puzzle.make(1, :easy))))
 }
 
 test "no map covers another, or anything else on its page" {

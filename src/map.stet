@@ -108,8 +108,15 @@ fn has_arch(town: Town, spot: Spot, bow: Bow) -> Bool {
   town.site(spot) is :crossing and bow_at(town, spot) == bow
 }
 
-// What a map shows. The sheet's has no flow, so that it gives nothing away.
-data Scene { town: Town, seed: Int, closed: List<Size> = [], flow: Flow? = none }
+// What a map shows. The sheet's has no flow, so that it gives nothing away. The leak follows
+// `route` back from the burst, or with none, a shortest open path.
+data Scene {
+  town: Town,
+  seed: Int,
+  closed: List<Size> = [],
+  flow: Flow? = none,
+  route: List<Size>? = none,
+}
 
 fn Scene.color(self, place: Size) -> Str {
   flow = @flow else return art.plain_pipe
@@ -176,7 +183,8 @@ fn Scene.leak(self) -> (Html, List<Html>) {
   if @is_dry(spot) { return ("", arrows) }
 
   var path = "M {position(spot)}"
-  for index in @town.network().trace(flow, @town.place(spot)) {
+  mains = @route else @town.network().trace(flow, @town.place(spot))
+  for index in mains {
     main = @town.mains[index]
     heading = (if main.runs_east() { 0 } else { 90 }) + (if spot == main.to { 0 } else { 180 })
     has_room = not main.has_valve and not @town.is_spur(main)
@@ -212,7 +220,12 @@ pub fn unsolved(puzzle: Puzzle, frame: Frame) -> Html {
 }
 
 // Shows where the water is once these valves are closed.
-pub fn with_closed(puzzle: Puzzle, closed: [Size], frame: Frame) -> Html {
+pub fn with_closed(
+  puzzle: Puzzle,
+  closed: [Size],
+  frame: Frame,
+  route: List<Size>? = none,
+) -> Html {
   flow = puzzle.town.network().flow(closed)
-  Scene { town: puzzle.town, seed: puzzle.seed, closed, flow }.draw(frame)
+  Scene { town: puzzle.town, seed: puzzle.seed, closed, flow, route }.draw(frame)
 }

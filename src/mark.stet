@@ -1,9 +1,21 @@
-// What a visitor is told about their own try.
-import ./map
+// What a visitor is told about their own try, as a page or as plain words.
+import ./map { Frame }
 import ./marking { Mark }
 import ./page { named }
 import ./puzzle { Puzzle }
 import ./town { Town }
+
+pub fn svg(puzzle: Puzzle, mark: Mark, with_hint: Bool) -> Text {
+  said = page.lines(20, 101, :body, lines(puzzle, mark, with_hint))
+  frame = Frame { x: 20, y: 228, width: 760, height: 676 }
+  town = map.with_closed(puzzle, mark.closed, frame, mark.route)
+
+  // The entries go down each column, so that those that contrast are together.
+  legend = page.flow_legend(index => (48 + 186 * (index / 2), 950 + 50 * (index % 2)))
+
+  // At the other pages' size, this title would run into a long seed.
+  page.document(puzzle, "Shut Off the Leak: Your try", "{said}{town}{legend}", :long_title)
+}
 
 pub fn words(puzzle: Puzzle, mark: Mark, with_hint: Bool) -> Text {
   "{lines(puzzle, mark, with_hint).join("\n")}\n"

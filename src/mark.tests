@@ -1,5 +1,9 @@
 // These tests mark a try from the sheet's picture alone, in the ticket's words, and compare.
 import random { Rng }
+import ./canvas
+import ./font
+import ./inspector
+import ./key
 import ./level { Level }
 import ./marking
 import ./puzzle
@@ -144,4 +148,113 @@ test "every line of a mark is what someone who has only the sheet would say" {
     expect words(made, mark, false) == expected.map(line => "{line}\n").join("")
     expect lines(made, mark, true) == expected + marker.hint(closed)
   }
+}
+
+// Returns how many mains a shortest path from a reservoir to the burst has, with only these valves
+// open. A piece's ends are as far apart as it's long, if you go by the streets.
+fn Marker.least_length(self, open: [Point]) -> Int {
+  shut = @drawing.points("valve").filter(valve => not open.has(valve))
+  var lengths = Map.of(@drawing.points("reservoir"), at => (at, 0)), pending = lengths.keys()
+  while not pending.is_empty() {
+    at = pending.remove(0)
+    for piece in @drawing.pieces.filter(each => each.ends_at(at)) {
+      far = if piece.start == at { piece.end } else { piece.start }
+      length =
+        (lengths.get(at) else panic("a length")) + (far.0 - at.0).abs() + (far.1 - at.1).abs()
+      if shut.has(far) or (lengths.get(far) is some(known) and known <= length) { continue }
+      lengths[far] = length
+      pending.push(far)
+    }
+  }
+
+  (lengths.get(@drawing.points("burst")[0]) else panic("a path")) / 80
+}
+
+fn expect_true_page(made: Puzzle, marker: Marker, closed: [Point]) {
+  source = svg(made, marked(made, marker.drawing.letters(closed)), true)
+  [drawing] = reader.maps(source) else panic("a mark has one map")
+  paper = canvas.paint(source)
+  inspector.expect_room_for_words(paper)
+  inspector.expect_true_flow(drawing, made.level)
+
+  // Apart from its legend, the page says just this.
+  expect paper.labels.filter(label => label.at.1 < 900).map(label => label.words)
+    == ["Shut Off the Leak: Your try", "Puzzle {made.seed}, {made.level.name}"]
+      + marker.lines(closed)
+      + marker.hint(closed)
+
+  // The map is the sheet's, with the try's valves closed.
+  expect drawing.pieces.map(piece => (piece.start, piece.end))
+    == marker.drawing.pieces.map(piece => (piece.start, piece.end))
+  valves = marker.drawing.points("valve")
+  expect valves.all(valve => drawing.letters([valve]) == [marker.letter(valve)])
+  expect drawing.points("closed") == closed
+
+  path = drawing.leak.reversed()
+  way = marker.route(closed) else {
+    expect path.is_empty()
+    return
+  }
+
+  middles = List.filled_by(path.size - 1, step => inspector.between(path[step], path[step + 1]))
+  expect middles.filter(middle => valves.has(middle)) == way
+  expect middles.size == marker.least_length(way)
+}
+
+test "a mark's page has its lines, and its map shows the same" {
+  set_time_limit(120s)
+  seed = each(8, 11, 18)
+  made = puzzle.make(seed, each(Level.all))
+  marker = Marker(made)
+  var rng = random.new(seed)
+  for closed in marker.tries(6, edit rng) { expect_true_page(made, marker, closed) }
+}
+
+test "the page has a true legend, and room for a map that's no smaller than the key's" {
+  set_time_limit(120s)
+  made = puzzle.make(Int.min_value(), :medium)
+  source = svg(made, marked(made, ["A"]), true)
+  inspector.expect_true_legend(canvas.paint(source))
+  inspector.expect_room_for_words(canvas.paint(source))
+  inspector.expect_room_for_maps(source)
+
+  size = reader.between(source, "<svg class='map'", "viewBox")
+  for other in reader.after_each(key.svg(made), "<svg class='map'") {
+    for side in [" width='", " height='"] {
+      own = reader.between(size, side, "'").to_int() else panic("a size")
+      expect reader.between(other, side, "'").to_int() is some(theirs) and own >= theirs
+    }
+  }
+}
+
+// No try is known to be this long. A route passes just one of the six or seven valves that fence a
+// hard town's burst, so it has at most 19.
+test "the longest lines that a mark could have fit the paper, above its map" {
+  set_time_limit(120s)
+  made = puzzle.make(3, :hard)
+  town = made.town
+  widest =
+    town.network().valves().sorted_by(valve => -font.width(map.letter(town, valve), 1.0, false))
+  plain = marking.judge(made, widest)
+  longest = Mark { ..plain, verdict: :too_many(widest) }
+  said = lines(made, longest, true) + [burst_line(town, Mark { ..plain, route: copy widest[..19] })]
+  expect said.all(line => 20.0 + font.width(line, F64(page.Type.body.size), false) <= 780.0)
+
+  source = svg(made, longest, true)
+  expect lines(made, longest, true).size == 6
+  inspector.expect_room_for_words(canvas.paint(source))
+  inspector.expect_room_for_maps(source)
+}
+
+test "the hint leaves no trace unless it's asked for, and neither it nor the verdict marks the map" {
+  set_time_limit(120s)
+  made = puzzle.make(12, :medium)
+  mark = marked(made, [each("", "GKLN", "GMTU", "GKLNU")])
+  source = svg(made, mark, false)
+  expect source == svg(made, Mark { ..mark, hint: none }, true)
+  expect reader.between(source, "<svg class='map'", "</svg>") == reader.between(
+    svg(made, Mark { ..mark, verdict: :the_answer }, true),
+    "<svg class='map'",
+    "</svg>",
+  )
 }

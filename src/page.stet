@@ -7,6 +7,7 @@ import ./town { Town }
 
 pub table Type | size: Int | weight: Str {
   title        | 36        | "bold"
+  long_title   | 28        | "bold"
   heading      | 19        | "bold"
   body         | 16        | "normal"
   small        | 14        | "normal"
@@ -24,6 +25,26 @@ pub fn lines(x: Int, y: Int, style: Type, texts: [Text]) -> List<Html> {
 // A legend's pipes have loose ends, which this caps.
 pub fn legend_picture(x: Int, y: Int, picture: Html) -> Html {
   art.placed(x, y, "<g stroke-linecap='round'>{picture}</g>")
+}
+
+// Explains a map that shows where the water is. `place` says where each entry's picture goes.
+pub fn flow_legend(place: fn(Int) -> (Int, Int)) -> List<Html> {
+  stub = "M -20 0 L 20 0"
+  entries: List<(Html, Text)> = [
+    (map.pipe(stub, art.wet_pipe), "Wet pipe"),
+    (map.pipe(stub, art.dry_pipe), "Dry pipe"),
+    (art.closed_valve(""), "Closed valve"),
+    (art.valve(""), "Open valve"),
+    (art.supply_badge(true), "Has water"),
+    (art.supply_badge(false), "Has no water"),
+    ("{art.leak_band("M -7 0 L 7 0")}{art.arrow(0)}", "Path to the burst"),
+  ]
+  List.filled_by(entries.size, index => {
+    (picture, words) = entries[index]
+    (x, y) = place(index)
+    entry: Html = "{legend_picture(x, y, picture)}{lines(x + 36, y + 5, :body, [words])}"
+    entry
+  })
 }
 
 // Joins words as in "A, B and C".
@@ -46,14 +67,14 @@ pub fn cut_off(town: Town, closed: [Size]) -> List<Text> {
   })
 }
 
-pub fn document(puzzle: Puzzle, title: Str, body: Html) -> Text {
+pub fn document(puzzle: Puzzle, title: Str, body: Html, style: Type = :title) -> Text {
   name = "Puzzle {puzzle.seed}, {puzzle.level.name}"
   svg: Html = """
     <svg xmlns='http://www.w3.org/2000/svg' width='190mm' height='254mm' viewBox='0 0 800 1070'
      font-family='Helvetica, Arial, sans-serif' fill='{art.ink}'>
     <title>{title}: {name}</title>
     <rect width='800' height='1070' fill='#fff'/>
-    {lines(20, 52, :title, [title])}
+    {lines(20, 52, style, [title])}
     <text x='780' y='52' font-size='14' text-anchor='end'>{name}</text>
     <path d='M20 68H780' stroke='{art.water}' stroke-width='4'/>
     {body}
