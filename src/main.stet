@@ -1,9 +1,11 @@
-// shut-off-the-leak SEED [--level LEVEL] [--key] [-o FILE]
+// shut-off-the-leak SEED [--level LEVEL] [--key | --try LETTERS [--hint] [--words]] [-o FILE]
 import cli
 import io
 import ./key
 import ./level { Level }
-import ./puzzle
+import ./mark
+import ./marking
+import ./puzzle { Puzzle }
 import ./sheet
 
 // Makes a water main puzzle as an SVG page. The same seed and level always give the same puzzle.
@@ -11,11 +13,40 @@ data Options {
   seed: Int,               // any whole number
   level: Level = :medium,  // how large the town is
   key: Bool,               // make the answer key instead of the sheet
-  out: cli.File?,          // save the page here instead of printing it
+  letters: Text?,          // mark a try that closes these valves, instead of making the sheet
+  hint: Bool,              // with --try, add a hint toward the answer
+  words: Bool,             // with --try, give just the mark's lines, as plain text
+  out: cli.File?,          // save the page or the words here instead of printing them
 }
+  where letters is none or not key, "--try can't be used with --key",
+    letters is not none or not hint, "--hint needs --try",
+    letters is not none or not words, "--words needs --try"
 
 Options is cli.Cli {
-  seed as "SEED", level as "-l --level", key as "-k --key", out as "-o --out"
+  seed as "SEED",
+  level as "-l --level",
+  key as "-k --key",
+  letters as "-t --try LETTERS",
+  words as "-w --words",
+  out as "-o --out"
+}
+
+fn output(options: Options, made: Puzzle) -> Text {
+  letters = options.letters else return if options.key { key.svg(made) } else { sheet.svg(made) }
+  judged = marking.judge(made, marking.read_try(made.town, letters))
+  if options.words {
+    mark.words(made, judged, options.hint)
+  } else {
+    mark.svg(made, judged, options.hint)
+  }
+}
+
+fn complaint(problem: marking.BadTry) -> LogLine {
+  match problem {
+    :not_a_letter(char) =>
+      "--try takes only the letters A to Z, commas and spaces, and not {char.text()}"
+    :no_such_valve(letter) => "this map has no valve {letter.text()}"
+  }
 }
 
 fn main() -> u8 {
@@ -24,8 +55,8 @@ fn main() -> u8 {
     return io.report(1, "shut-off-the-leak: found no puzzle for this seed, so try another")
   }
 
-  svg = if options.key { key.svg(made) } else { sheet.svg(made) }
-  io.save_or_print(options.out?.path(), add => add(svg)) catch e {
+  text = output(options, made) catch e { return io.report(2, "shut-off-the-leak: {complaint(e)}") }
+  io.save_or_print(options.out?.path(), add => add(text)) catch e {
     return io.report(1, "shut-off-the-leak: {e}")
   }
 

@@ -28,3 +28,109 @@ test "a wrong command line exits with 2, and prints no page" with scenarios {
     expect result.exit_code == 2 and result.stdout == ""
   })
 }
+
+fn expect_lines(arguments: Str, lines: [Str]) {
+  expect run_command(arguments) == CommandResult { stdout: lines.map(line => "{line}\n").join("") }
+}
+
+test "--try with --words prints a mark's lines" with scenarios {
+  set_time_limit(120s)
+  with_tool(() => {
+    expect_lines("12 --try GKLN --words", [
+      "You closed G, K, L and N.",
+      "Water still gets to the burst, through F, U and Q.",
+      "Every named building has water.",
+      "That does not work yet.",
+    ])
+
+    expect_lines("12 --try 'u, m l,Gg' --hint --words", [
+      "You closed G, L, M and U.",
+      "The burst runs dry.",
+      "Every named building has water.",
+      "That is the answer!",
+    ])
+
+    expect_lines("11 -l easy -t KE -w --hint", [
+      "You closed E and K.",
+      "The burst runs dry.",
+      "You cut off the hospital.",
+      "That does not work yet.",
+      "Hint: open E.",
+    ])
+
+    expect_lines("12 --try GLMUAB --words", [
+      "You closed A, B, G, L, M and U.",
+      "The burst runs dry.",
+      "Every named building has water.",
+      "That works, but 4 valves are enough.",
+      "You could open A or B again.",
+    ])
+
+    expect_lines("12 --try GKLNU --hint --words", [
+      "You closed G, K, L, N and U.",
+      "The burst runs dry.",
+      "Every named building has water.",
+      "That works, but 4 valves are enough.",
+      "None of yours is spare, so look for a different set.",
+      "Hint: open K.",
+    ])
+
+    expect_lines("18 --level hard --try NQ --hint --words", [
+      "You closed N and Q.",
+      "Water still gets to the burst, through D and E.",
+      "You cut off the fire station and hospital.",
+      "That does not work yet.",
+      "Hint: close E.",
+    ])
+
+    expect_lines("8 --try ACGMNPQ --hint --words", [
+      "You closed A, C, G, M, N, P and Q.",
+      "Water still gets to the burst, through J, T, S, L, D and F.",
+      "Every named building has water.",
+      "That does not work yet.",
+      "Hint: close F.",
+    ])
+  })
+}
+
+test "--try prints a mark's page, and -o saves either form" with scenarios {
+  set_time_limit(120s)
+  with_tool(() => {
+    made = puzzle.make(1, :easy)
+    empty = marking.judge(made, [])
+    expect run_command("1 -l easy -t ''") == CommandResult { stdout: mark.svg(made, empty, false) }
+    expect run_command("1 -l easy --try= --hint -o mark.svg") == CommandResult {}
+    expect read_file("mark.svg") == mark.svg(made, empty, true)
+    expect run_command("1 -l easy -t , -w -o mark.txt") == CommandResult {}
+    expect read_file("mark.txt") is some(text) and text.starts_with("You closed no valves.\n")
+    expect read_file("mark.txt") == mark.words(made, empty, false)
+  })
+}
+
+test "a wrong try exits with 2, says why, and prints and saves no mark" with scenarios {
+  set_time_limit(120s)
+  with_tool(() => {
+    for (arguments, reason) in [
+      ("--try BKQ --words", "no valve Q"),
+      ("--try bi", "no valve I"),
+      ("--try 'B;K'", ";"),
+      ("--try Bé", "é"),
+      ("--try B --key", "--try can't be used with --key"),
+      ("--try '' --key", "--try can't be used with --key"),
+      ("--hint", "--hint needs --try"),
+      ("--key --words", "--words needs --try"),
+    ] {
+      for out in ["", "-o mark.svg"] {
+        result = run_command("11 --level easy {arguments} {out}")
+        expect result.exit_code == 2 and result.stdout == "" and result.stderr.contains(reason)
+        expect read_file("mark.svg") is none
+      }
+    }
+  })
+}
+
+test "the help covers marking" with scenarios {
+  with_tool(() => {
+    expect run_command("--help").stdout.contains(each("-t, --try LETTERS", "--hint", "-w, --words"))
+  })
+}

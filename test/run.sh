@@ -18,6 +18,12 @@ done
 "$PROGRAM" 12 --key | grep -F 'The answer: close G, L, M and U<'
 "$PROGRAM" 3 --level hard --key | grep -F 'The answer: close D, K, M, S and V<'
 
+# The largest try, and an empty one.
+"$PROGRAM" 3 --level hard --try ABCDEFGHJKLMNPQRSTUVWXYZ --hint -o mark.svg
+test "$(grep -c "class='valve closed'" mark.svg)" = 25  # One is in the legend.
+grep -qF '>Hint: open A.<' mark.svg
+"$PROGRAM" 12 --try '' --words | grep -Fx 'You closed no valves.'
+
 code=0
 "$PROGRAM" 7 -o missing/sheet.svg 2> err || code=$?
 test "$code" = 1
