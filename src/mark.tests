@@ -258,3 +258,15 @@ test "the hint leaves no trace unless it's asked for, and neither it nor the ver
     "</svg>",
   )
 }
+
+test "a crossing is unmistakable when the route passes both over it and under it" {
+  set_time_limit(120s)
+  (seed, level, letters) =
+    each((1, Level.easy, "ADHLM"), (5, Level.medium, "DE"), (2, Level.hard, "Z"))
+  made = puzzle.make(seed, level)
+  marker = Marker(made)
+  path = reader.maps(svg(made, marked(made, [letters]), false))[0].leak
+  expect Set.of(path).size < path.size
+  closed = marker.drawing.points("valve").filter(valve => letters.contains(marker.letter(valve)))
+  expect_true_page(made, marker, closed)
+}
