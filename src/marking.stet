@@ -169,6 +169,7 @@ proof fn only_the_whole_answer_dries(network: Network, answer: [Size], part: [Si
   require not network.is_supplied(part, network.burst)
   claim includes(part, answer)
 
+  // The part works and is no larger than the answer, which has no rival.
   prove works(network, part)
 
   pigeonhole(part, valve => valve, answer)

@@ -1,6 +1,6 @@
 // Picks the one way to the burst that a mark names and draws. As in `network`, a path's pipes lead
 // back from a place to a reservoir. `letters` has a letter for each pipe that has a valve.
-import ./network { Network, Trail, path_supplies }
+import ./network { Network, Trail }
 
 // The letters of a path's valves, in the order that the water passes them.
 pub spec fn letters_on(network: Network, letters: [u8], path: [Size]) -> [u8] {
@@ -96,11 +96,6 @@ pub fn find(network: Network, letters: [u8], closed: [Size]) -> List<Size>? {
   // Each place keeps the best way to it so far, and offers that to its neighbors.
   var ways = List<Way?>.filled(network.place_count, none)
   for done, start in network.reservoirs {
-    invariant every slot in ways {
-      if slot is some(way) { way.pipes.is_empty() }
-    }
-
-    invariant are_true(network, letters, closed, ways)
     invariant every each in network.reservoirs[..done] {
       holds_out(network, letters, ways, each, [])
     }
@@ -109,13 +104,12 @@ pub fn find(network: Network, letters: [u8], closed: [Size]) -> List<Size>? {
   }
 
   loop {
+    // Every way kept is a real one, and nothing displaces a reservoir's own.
     invariant are_true(network, letters, closed, ways)
     invariant every start in network.reservoirs { holds_out(network, letters, ways, start, []) }
 
     var has_changed = false
     for index, pipe in network.pipes {
-      invariant are_true(network, letters, closed, ways)
-      invariant every start in network.reservoirs { holds_out(network, letters, ways, start, []) }
       invariant has_changed or are_settled(network, letters, closed, ways, index)
 
       if closed.has(index) { continue }
@@ -138,7 +132,6 @@ pub fn find(network: Network, letters: [u8], closed: [Size]) -> List<Size>? {
     }
 
     way = ways[network.burst] else return none
-    proof path_supplies(network, closed, way.pipes, network.burst)
     return way.pipes
   }
 }
@@ -178,13 +171,9 @@ proof fn order_is_kept(network: Network, letters: [u8], path: [Size], other: [Si
   claim if not beats(network, letters, path, other) {
     not beats(network, letters, [index] + path, [index] + other)
   }
-
-  (a, b) = (letters_on(network, letters, path), letters_on(network, letters, other))
-  if letters.get(index) is some(letter) and a.size == b.size and a != b {
-    less_before(a + [letter], b + [letter], a.size)
-  }
 }
 
+// Once no pipe offers a better way, no open path does.
 proof fn nothing_beats_settled_ways(
   network: Network,
   letters: [u8],
