@@ -1,7 +1,11 @@
 # Notes
 
 ## Open questions about the spec
-None.
+- **What if the stuck valve is one of the answer's?** The ticket doesn't say. For now the crew
+  manages without it: the town is solved again, and the pages give the new answer, which is larger.
+  The letter is refused where that would break a rule below: if no set works (1 and 2), if the
+  smallest sets tie (3), or if the new answer is just the valves nearest the burst (4). That's about
+  six in ten of an answer's valves. Would the museum sooner have a sheet in the last two cases?
 
 ## Rules that must always hold
 1. With the answer's valves closed, no open path joins the burst to a reservoir.
@@ -17,6 +21,9 @@ None.
    is ever called the answer.
 8. From any try, following the hints reaches the answer, and never touches a valve twice.
 9. Without `--hint`, nothing on a mark but its lines points to the answer.
+10. Nobody closes a stuck valve: no answer, mistake or hint does, and naming it in a try never
+    changes where the water goes. The rules above hold for the valves that can be closed.
+11. Without `--stuck`, every page and every line stays exactly as it is.
 
 ## Other rules
 - The sheet says how many valves it takes.
@@ -48,3 +55,15 @@ None.
   dry, the hint is to open the alphabetically first closed valve that isn't in the answer.
 - A try ignores only commas and plain spaces, so a tab or an accented letter is refused. The message
   names the first character that's wrong, and gives a letter as a capital.
+- A stuck valve is a ragged, rust-colored disk with a dark letter, which prints as a middle gray.
+- The rules above on the nearest valves, the fence, the buildings and the crossings are about the
+  town with no valve stuck. With one stuck, the key's mistakes change only as they must:
+  - The nearest valves are the same ones, less the stuck one.
+  - If the stuck valve is in the fence, the key says that the water has to be stopped farther out.
+    If the fence has become the answer, it says that.
+  - If the second mistake needs the stuck valve, the key shows another set, no larger than the
+    answer, that dries the burst and a building. If there's none, it shows how the water gets past
+    the rest of the usual set, through the stuck valve.
+- With a valve stuck, the answer counts as the nearest valves only if each of its valves is nearer
+  than every other that can be closed. A tie in distance isn't refused.
+- More than five blanks for the answer go in two rows.
