@@ -1,6 +1,6 @@
 #!/bin/sh
-# Every sheet and key has to stay exactly as it is, though a mark shares their drawing code.
-# If this fails, mend the program and not the table below.
+# With no valve stuck, every sheet, key and mark has to stay exactly as it is.
+# If this fails, mend the program and not the tables below.
 set -eu
 
 checksum() { "$PROGRAM" "$@" | cksum | cut -d ' ' -f 1; }
@@ -25,5 +25,21 @@ done <<'PAGES'
 3 hard 2561960189 782633246
 18 hard 924983903 2237824303
 PAGES
+
+# Each row has a seed, a level, a try, and the checksum of its whole mark.
+while read -r seed level letters pinned; do
+  found=$(checksum "$seed" --level "$level" --try "$letters" --hint)
+  if [ "$found" != "$pinned" ]; then
+    echo "seed $seed has a different $level mark for $letters: $found"
+    status=1
+  fi
+done <<'MARKS'
+11 easy KE 2016660179
+11 easy , 2057012697
+12 medium GKLN 2748631255
+12 medium GLMU 732223627
+12 medium GLMUAB 998412645
+18 hard NQ 4010034666
+MARKS
 
 exit "$status"
