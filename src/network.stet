@@ -15,6 +15,11 @@ pub data Network {
   reservoirs: List<Size>,
   buildings: List<Size>,  // The marked ones, which must keep their water.
   burst: Size,
+  stuck: Size? = none,  // A valve that's rusted open.
+}
+
+pub fn Network.can_close(self, pipe: Size) -> Bool {
+  pipe < @pipes.size and @pipes[pipe].has_valve and @stuck != pipe
 }
 
 // Whether these pipes lead, end to end, from a place to a reservoir.

@@ -8,9 +8,10 @@ pub spec fn works(network: Network, closed: [Size]) -> Bool {
     and every building in network.buildings { network.is_supplied(closed, building) }
 }
 
+// Whether these are all valves that can be closed.
 pub spec fn are_valves(network: Network, closed: [Size]) -> Bool {
   every valve in closed {
-    valve < network.pipes.size and network.pipes[valve].has_valve
+    valve < network.pipes.size and network.pipes[valve].has_valve and network.stuck != valve
   }
 }
 
@@ -130,7 +131,7 @@ fn search(network: Network, closed: [Size], kept_open: [Size], spare: Size) -> L
       }
     }
 
-    if not network.pipes[pipe].has_valve or tried.has(pipe) { continue }
+    if not network.can_close(pipe) or tried.has(pipe) { continue }
     prove every set: [Size] {
       if set.has(pipe) { left(set, closed + [pipe]) < left(set, closed) }
     }

@@ -22,6 +22,13 @@ test "sets that tie are all found" {
   expect solved(valved([(0, 1), (1, 2)], 2, []), 3) == [[0], [1]]
 }
 
+test "a stuck valve is in no set, so it may take more valves, or none may do" {
+  network = valved([(0, 1), (1, 2), (1, 2)], 2, [])
+  expect solved(Network { ..network, stuck: 0 }, 3) == [[1, 2]]
+  expect solved(Network { ..network, stuck: 1 }, 3) == [[0]]
+  expect solved(Network { ..network, stuck: 1, buildings: [1] }, 3).is_empty()
+}
+
 test "nothing works if a building's only water comes past the burst" {
   expect solved(valved([(0, 1), (1, 2)], 1, [2]), 3).is_empty()
 }
@@ -47,7 +54,7 @@ fn plainly_works(network: Network, closed: [Size]) -> Bool {
 fn plainly_solved(network: Network, limit: Size) -> List<List<Size>> {
   var sets: List<List<Size>> = [[]]
   for index, pipe in network.pipes {
-    if pipe.has_valve { sets += sets.map(set => set + [index]) }
+    if pipe.has_valve and network.stuck != index { sets += sets.map(set => set + [index]) }
   }
 
   working = sets.filter(set => set.size <= limit and plainly_works(network, set))
@@ -65,5 +72,8 @@ test "matches trying every set, on tangles with doubled and dangling pipes" {
     network = Network { place_count: 6, pipes, reservoirs: [0, rng.below(3)], buildings, burst: 5 }
     limit = rng.below(6)
     expect solved(network, limit) == plainly_solved(network, limit)
+
+    rusted = Network { ..network, stuck: rng.below(pipes.size) }
+    expect solved(rusted, limit) == plainly_solved(rusted, limit)
   }
 }
