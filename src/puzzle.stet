@@ -3,7 +3,9 @@ import random { Rng }
 import ./changes
 import ./layout
 import ./level { Level }
+import ./network { Network }
 import ./review { Findings }
+import ./stuck
 import ./town { Town }
 
 pub type Puzzle {
@@ -11,9 +13,19 @@ pub type Puzzle {
   pub readonly level: Level,
   pub readonly town: Town,
   pub readonly findings: Findings,
+  pub readonly stuck: Size? = none,  // A valve that's rusted open.
 }
-  claim @findings.hold(@town.network(), @level.answer_size())
-  claim review.are_nearest(@town, @findings.nearest)
+  claim if @stuck is none { @findings.hold(@town.network(), @level.answer_size()) }
+  claim if @stuck is none { review.are_nearest(@town, @findings.nearest) }
+
+pub fn Puzzle.network(self) -> Network { Network { ..@town.network(), stuck: @stuck } }
+
+// Returns the puzzle that the same town makes when this valve can't be closed.
+pub fn Puzzle.with_stuck(self, valve: Size) -> Puzzle {
+  require @stuck is none, @network().can_close(valve)
+
+  Puzzle { ..self, findings: stuck.findings(@town, @findings, valve), stuck: valve }
+}
 
 pub type NoPuzzle {}
 

@@ -147,19 +147,24 @@ fn review_answer(town: Town, network: Network, nearest: [Size], fence: [Size]) -
   flaws.grow_by(max(2 - answer.count(valve => not fence.has(valve)), 0), :answer_is_obvious)
   if not has_split_crossing(town, network, answer) { flaws.push(:crossings_dont_matter) }
 
-  unmarked = Network { ..network, buildings: [] }
-  shortcuts = solver.smallest_sets(unmarked, size)
-  shortcut = shortcuts.first_where(set => dries_a_building(network, set))
-    else return :flawed(flaws + [Flaw.buildings_dont_matter])
-
-  // Unmarking the buildings made no difference to where the water goes.
-  prove not network.is_supplied(shortcut, network.burst)
-
+  shortcut = find_shortcut(network, size) else return :flawed(flaws + [Flaw.buildings_dont_matter])
   if flaws.is_empty() {
     :good(Findings { answer, nearest, fence, shortcut })
   } else {
     :flawed(flaws)
   }
+}
+
+// Looks among the smallest sets that dry the burst for one that dries a building too.
+pub fn find_shortcut(network: Network, limit: Size) -> List<Size>? {
+  unmarked = Network { ..network, buildings: [] }
+  shortcuts = solver.smallest_sets(unmarked, limit)
+  shortcut = try shortcuts.first_where(set => dries_a_building(network, set))
+
+  // Unmarking the buildings made no difference to where the water goes.
+  prove not network.is_supplied(shortcut, network.burst)
+
+  shortcut
 }
 
 // The nearest valves should all but work: each stops some water, and one or two more would do it.
@@ -228,7 +233,7 @@ fn offset(main: Main, spot: Spot) -> (Int, Int) {
   (main.from.column + main.to.column - 2 * spot.column, main.from.row + main.to.row - 2 * spot.row)
 }
 
-fn squared_distance(main: Main, spot: Spot) -> Int {
+pub fn squared_distance(main: Main, spot: Spot) -> Int {
   (x, y) = offset(main, spot)
   x * x + y * y
 }
