@@ -33,6 +33,19 @@ pub fn closed_valve(letter: Str) -> Html {
     """
 }
 
+// In gray, the rust is halfway between an open valve's white and a closed one's dark. Its drips
+// hang clear of its pipe, so that a hop or the leak's band still shows beside it.
+pub fn stuck_valve(letter: Str) -> Html {
+  """
+    <g class='valve stuck'><path d='{corroded}' fill='#e39d5b' stroke='{ink}' stroke-width='2' stroke-linejoin='round'/>
+    <path d='{pits}' fill='none' stroke='#6b300f' stroke-width='3.5' stroke-linecap='round'/>
+    <text y='6' font-size='17' font-weight='bold' text-anchor='middle' fill='{ink}'>{letter}</text></g>
+    """
+}
+
+const corroded = "M-2-15 4-15 6-12 11-14 15-9 13-5 15-2 15 5 13 8 14 18 11 21 8 18 7 13 3 15-3 15-5 13-7 17-10 18-12 15-11 10-15 7-15 1-13-2-15-6-12-13-6-12Z"
+const pits = "M-10-9-9-9M0-11H2M10-9 11-8M-11 4V5M11 2V3M10 10 11 16M-2 11H0M-8 11V13"
+
 const star = "M0-20 6-12 18-19 13-6 21 0 12 6 19 18 6 13 0 21-6 12-18 19-13 6-21 0-12-6-19-18-6-13Z"
 
 pub fn burst() -> Html {

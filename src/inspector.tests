@@ -48,6 +48,11 @@ pub fn expect_true_legend(paper: Canvas) {
   expect looks.arrow(paper, (x, y)) is not none and paper.color_at((x, y + 16)) == art.leak_path
 }
 
+// A key's or a mark's legend explains the stuck valve too, when there is one.
+pub fn expect_stuck_in_legend(paper: Canvas) {
+  expect looks.look(paper, picture_beside(paper, "Stuck open")) == :stuck_valve
+}
+
 // Each map is on the page, and has its part of the paper to itself.
 pub fn expect_room_for_maps(svg: Str) {
   paper = canvas.paint(svg)
@@ -197,6 +202,7 @@ fn expect_true_pictures(drawing: Drawing, burst: Look) {
       "junction" => :dot
       "valve" => :open_valve
       "valve closed" => :closed_valve
+      "valve stuck" => :stuck_valve
       "burst" => burst
       "supplied" => :tick
       "cut-off" => :cross

@@ -24,7 +24,8 @@ fn answer(puzzle: Puzzle) -> Html {
     "No smaller set works,",
     "and no other set of {closed.size}.",
   ])
-  legend = page.flow_legend(index => (612, 300 + 45 * index))
+  (top, pitch) = if puzzle.stuck is none { (300, 45) } else { (286, 42) }
+  legend = page.flow_legend(puzzle, index => (612, top + pitch * index))
   "{heading}{town}{reason}{legend}"
 }
 

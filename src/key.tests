@@ -3,6 +3,7 @@ import ./canvas
 import ./inspector
 import ./level { Level }
 import ./looks
+import ./marking
 import ./puzzle
 import ./reader { Drawing, Point, Zones }
 import ./sheet
@@ -146,4 +147,15 @@ test "the first mistake's words stop short of the second's, in a wide font too" 
   first = paper.labels.first_where(label => label.words.starts_with("a way in"))
     else panic("the first mistake's words")
   expect first.high.0 + 10 <= paper.find("But that also cuts off the water to").0
+}
+
+test "the legend explains a stuck valve, and everything still has room" {
+  set_time_limit(120s)
+  made = puzzle.make(11, :easy)
+  source = svg(made.with_stuck(marking.read_try(made.town, "C")[0]))
+  paper = canvas.paint(source)
+  inspector.expect_true_legend(paper)
+  inspector.expect_stuck_in_legend(paper)
+  inspector.expect_room_for_words(paper)
+  inspector.expect_room_for_maps(source)
 }

@@ -15,7 +15,24 @@ pub fn shade(color: Str) -> Shade {
   if green > red { :green } else if 2 * green > red { :yellow } else { :red }
 }
 
-pub type Look = dot | open_valve | closed_valve | running_burst | dry_burst | tick | cross | other
+// How light a color is when it's printed in gray, from 0 to 255.
+pub fn gray(color: Str) -> Int {
+  if color == "#fff" { return 255 }
+  [(1, 30), (3, 59), (5, 11)].sum(((at, share)) => {
+    share * (color[at..at + 2].parse_digits(16) else panic("a color"))
+  }) / 100
+}
+
+pub type Look =
+  | dot
+  | open_valve
+  | closed_valve
+  | stuck_valve
+  | running_burst
+  | dry_burst
+  | tick
+  | cross
+  | other
 
 // Tells the small pictures apart by their shades at the middle, a little north of it, and two
 // distances to the north-east.
@@ -29,6 +46,7 @@ pub fn look(canvas: Canvas, at: Point) -> Look {
     [:dark, :dark, :dark, _] => :dot
     [:white, :white, :white, :dark] => :open_valve
     [:red, :red, :red, :red] => :closed_valve
+    [:yellow, :yellow, :yellow, :red] => :stuck_valve
     [:blue, :blue, _, :yellow] if has_spike => :running_burst
     [:pale, :pale, :pale, :pale] if has_spike => :dry_burst
     [_, :green, _, _] => :tick

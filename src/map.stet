@@ -113,6 +113,7 @@ fn has_arch(town: Town, spot: Spot, bow: Bow) -> Bool {
 data Scene {
   town: Town,
   seed: Int,
+  stuck: Size? = none,
   closed: List<Size> = [],
   flow: Flow? = none,
   route: List<Size>? = none,
@@ -172,7 +173,14 @@ fn landmark(town: Town, spot: Spot, picture: Html, name: Str) -> Html {
 
 fn Scene.valve(self, valve: Size) -> Html {
   name = letter(@town, valve)
-  picture = if @closed.has(valve) { art.closed_valve(name) } else { art.valve(name) }
+  picture = if @stuck == valve {
+    art.stuck_valve(name)
+  } else if @closed.has(valve) {
+    art.closed_valve(name)
+  } else {
+    art.valve(name)
+  }
+
   placed(middle(@town.mains[valve]), picture)
 }
 
@@ -216,7 +224,7 @@ fn Scene.draw(self, frame: Frame) -> Html {
 }
 
 pub fn unsolved(puzzle: Puzzle, frame: Frame) -> Html {
-  Scene { town: puzzle.town, seed: puzzle.seed }.draw(frame)
+  Scene { town: puzzle.town, seed: puzzle.seed, stuck: puzzle.stuck }.draw(frame)
 }
 
 // Shows where the water is once these valves are closed.
@@ -227,5 +235,7 @@ pub fn with_closed(
   route: List<Size>? = none,
 ) -> Html {
   flow = puzzle.town.network().flow(closed)
-  Scene { town: puzzle.town, seed: puzzle.seed, closed, flow, route }.draw(frame)
+  Scene { town: puzzle.town, seed: puzzle.seed, stuck: puzzle.stuck, closed, flow, route }.draw(
+    frame
+  )
 }

@@ -45,6 +45,10 @@ test "a crossing is unmistakable, whichever valves are beside it and however the
   }
 
   looks.expect_clear_hop(canvas.paint(svg), (x, y), under, over)
+  for stuck in network.valves() {
+    rusted = Scene { town, seed: 1, stuck, closed, flow: network.flow([]) }.draw(frame).xml()
+    looks.expect_clear_hop(canvas.paint(rusted), (x, y), under, over)
+  }
 }
 
 // A town such as the adjusting passes through. It's far quicker to make than a puzzle.
@@ -160,4 +164,44 @@ test "any town's map is its network, and shows where the water is with any valve
 
   expect colored.letters(colored.points("closed"))
     == closed.map(valve => "{letter(town, valve)}").sorted()
+}
+
+test "on any town's map, a stuck valve keeps its place and its letter, and lets the water past" {
+  set_time_limit(120s)
+  (seed, level) = (each(50..65), each(Level.all))
+  var rng = random.new(seed)
+  town = any_town(level, edit rng)
+  network = town.network()
+  stuck = rng.choice(network.valves()) else panic("a valve")
+  closed = network.valves().filter(valve => valve != stuck and rng.chance(0.3))
+  flow = network.flow(closed)
+  plain = reader.maps(Scene { town, seed, stuck }.draw(frame).xml())[0]
+  colored = reader.maps(Scene { town, seed, stuck, closed, flow }.draw(frame).xml())[0]
+
+  for drawing in [plain, colored] {
+    expect_same_network(drawing, town)
+    expect_letters_in_reading_order(drawing, town)
+    expect drawing.points("stuck") == [along(town.mains[stuck], town.mains[stuck].from, 40)]
+  }
+
+  inspector.expect_unsolved(plain, level)
+  inspector.expect_true_flow(colored, level)
+}
+
+// Returns a valve's gray at its middle, and the points at which it covers the paper.
+fn in_gray(picture: Html) -> (Int, Set<reader.Point>) {
+  paper = canvas.paint(picture.xml())
+  points = List.filled_by(50 * 50, index => (index % 50 - 25, index / 50 - 25))
+  (looks.gray(paper.color_at((0, 0))), Set.of(points.filter(at => paper.color_at(at) != "none")))
+}
+
+test "in gray, a stuck valve has its own tone and its own outline, and its letter stands out" {
+  (tone, shape) = in_gray(art.stuck_valve("M"))
+  for other in [art.valve("M"), art.closed_valve("M")] {
+    (other_tone, other_shape) = in_gray(other)
+    expect (tone - other_tone).abs() >= 80
+    expect shape.union(other_shape).size - shape.intersection(other_shape).size >= shape.size / 6
+  }
+
+  expect tone - looks.gray(art.ink) >= 120
 }

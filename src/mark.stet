@@ -11,7 +11,7 @@ pub fn svg(puzzle: Puzzle, mark: Mark, with_hint: Bool) -> Text {
   town = map.with_closed(puzzle, mark.closed, frame, mark.route)
 
   // The entries go down each column, so that those that contrast are together.
-  legend = page.flow_legend(index => (48 + 186 * (index / 2), 950 + 50 * (index % 2)))
+  legend = page.flow_legend(puzzle, index => (48 + 186 * (index / 2), 950 + 50 * (index % 2)))
 
   // At the other pages' size, this title would run into a long seed.
   page.document(puzzle, "Shut Off the Leak: Your try", "{said}{town}{legend}", :long_title)

@@ -28,9 +28,9 @@ pub fn legend_picture(x: Int, y: Int, picture: Html) -> Html {
 }
 
 // Explains a map that shows where the water is. `place` says where each entry's picture goes.
-pub fn flow_legend(place: fn(Int) -> (Int, Int)) -> List<Html> {
+pub fn flow_legend(puzzle: Puzzle, place: fn(Int) -> (Int, Int)) -> List<Html> {
   stub = "M -20 0 L 20 0"
-  entries: List<(Html, Text)> = [
+  var entries: List<(Html, Text)> = [
     (map.pipe(stub, art.wet_pipe), "Wet pipe"),
     (map.pipe(stub, art.dry_pipe), "Dry pipe"),
     (art.closed_valve(""), "Closed valve"),
@@ -39,6 +39,8 @@ pub fn flow_legend(place: fn(Int) -> (Int, Int)) -> List<Html> {
     (art.supply_badge(false), "Has no water"),
     ("{art.leak_band("M -7 0 L 7 0")}{art.arrow(0)}", "Path to the burst"),
   ]
+  if puzzle.stuck is not none { entries.push((art.stuck_valve(""), "Stuck open")) }
+
   List.filled_by(entries.size, index => {
     (picture, words) = entries[index]
     (x, y) = place(index)

@@ -5,6 +5,8 @@ import ./map { Frame, Point }
 import ./page
 import ./puzzle { Puzzle }
 
+const stub = "M -29 0 L 29 0"
+
 pub fn svg(puzzle: Puzzle) -> Text {
   count = puzzle.level.answer_size()
   story = page.lines(20, 97, :body, [
@@ -12,12 +14,25 @@ pub fn svg(puzzle: Puzzle) -> Text {
     "a reservoir to the burst. But take care: every named building must still get water from",
     "a reservoir. Water flows either way along a pipe, and only a closed valve stops it.",
   ])
-  town = map.unsolved(puzzle, Frame { x: 20, y: 156, width: 760, height: 676 })
-  page.document(puzzle, "Shut Off the Leak", "{story}{town}{legend()}{answer_blanks(count)}")
+
+  // The map gives up a strip for the stuck valve's row of the legend.
+  height = if puzzle.stuck is none { 676 } else { 636 }
+  town = map.unsolved(puzzle, Frame { x: 20, y: 156, width: 760, height })
+  body: Html = "{story}{town}{stuck_entry(puzzle)}{legend()}{answer_blanks(count)}"
+  page.document(puzzle, "Shut Off the Leak", body)
+}
+
+fn stuck_entry(puzzle: Puzzle) -> Html {
+  valve = puzzle.stuck else return ""
+  letter = map.letter(puzzle.town, valve)
+  picture =
+    page.legend_picture(58, 828, "{map.pipe(stub, art.plain_pipe)}{art.stuck_valve(letter)}")
+  words = "Stuck open: {letter} has rusted. Water passes it, and nobody can close it."
+  "{picture}{page.lines(102, 833, :small, [words])}"
 }
 
 fn legend() -> List<Html> {
-  across = map.pipe("M -29 0 L 29 0", art.plain_pipe)
+  across = map.pipe(stub, art.plain_pipe)
   down = map.pipe("M 0 -32 L 0 22", art.plain_pipe)
   hop = map.hop(Point { x: 0, y: 0 }, 29, art.plain_pipe)
   [

@@ -1,6 +1,8 @@
 import ./canvas { Canvas }
+import ./inspector
 import ./level { Level }
 import ./looks
+import ./marking
 import ./puzzle
 
 fn picture_beside(paper: Canvas, words: Str) -> canvas.Point {
@@ -42,4 +44,15 @@ test "the instructions end before the paper does, in a wide font too" {
   first = paper.labels.first_where(label => label.words.starts_with("A water main has burst!"))
     else panic("the instructions")
   expect first.high.0 <= 780
+}
+
+test "the legend explains a stuck valve, and everything still has room" {
+  set_time_limit(120s)
+  made = puzzle.make(11, :easy)
+  source = svg(made.with_stuck(marking.read_try(made.town, "C")[0]))
+  paper = canvas.paint(source)
+  (x, y) = paper.find("Stuck open: C has rusted. Water passes it, and nobody can close it.")
+  expect looks.look(paper, (x - 44, y - 5)) == :stuck_valve
+  inspector.expect_room_for_words(paper)
+  inspector.expect_room_for_maps(source)
 }
