@@ -8,7 +8,7 @@ import ./puzzle { Puzzle }
 const stub = "M -29 0 L 29 0"
 
 pub fn svg(puzzle: Puzzle) -> Text {
-  count = puzzle.level.answer_size()
+  count = puzzle.findings.answer.size
   story = page.lines(20, 97, :body, [
     "A water main has burst! Close as few valves as you can, so that no water can get from",
     "a reservoir to the burst. But take care: every named building must still get water from",
@@ -48,19 +48,32 @@ fn legend_entry(index: Int, picture: Html, words: [Text]) -> Html {
   "{page.legend_picture(x, 888, picture)}{page.lines(x + 44, 884, :small, words)}"
 }
 
-fn answer_blanks(count: Size) -> Html {
-  blanks = List.filled_by(count, index => {
-    art.placed(
-      732 - 66 * index,
-      996,
-      "<circle r='27' fill='#fff' stroke='{art.ink}' stroke-width='2.5'/>",
+fn blank(x: Int, y: Int, radius: Int) -> Html {
+  art.placed(x, y, "<circle r='{radius}' fill='#fff' stroke='{art.ink}' stroke-width='2.5'/>")
+}
+
+// Five fit beside the words. A stuck valve can call for more, which go in two rows.
+fn blanks(count: Size) -> List<Html> {
+  if count <= 5 {
+    return List.filled_by(count, index => blank(732 - 66 * index, 996, 27))
+  }
+
+  columns = count.ceil_div(2)
+  pitch = min(48, 300 / columns)
+  List.filled_by(count, index => {
+    blank(
+      740 - pitch * (columns - 1 - index % columns),
+      972 + 48 * (index / columns),
+      pitch / 2 - 3,
     )
   })
+}
 
+fn answer_blanks(count: Size) -> Html {
   """
     <rect x='20' y='944' width='760' height='104' rx='18' fill='#e6f2fb'/>
     {page.lines(44, 988, :heading, ["It can be done with just {count} valves."])}
     {page.lines(44, 1015, :body, ["Only one set of {count} works. Write its letters here."])}
-    {blanks}
+    {blanks(count)}
     """
 }

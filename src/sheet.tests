@@ -56,3 +56,28 @@ test "the legend explains a stuck valve, and everything still has room" {
   inspector.expect_room_for_words(paper)
   inspector.expect_room_for_maps(source)
 }
+
+// Counts the blanks that lie across a row of the answer's panel, from the end of its words.
+fn blanks_across(paper: Canvas, row: Int, least_width: Int) -> Int {
+  stripes = paper.stripes((paper.labels[paper.labels.size - 1].high.0, row), (779, row))
+  stripes.count(((color, width)) => looks.shade(color) is :white and width >= least_width)
+}
+
+test "a stuck valve's larger answer has its own number of blanks" {
+  set_time_limit(120s)
+  made = puzzle.make(12, :medium)
+  paper = canvas.paint(svg(made.with_stuck(marking.read_try(made.town, "U")[0])))
+  _ = paper.find("It can be done with just 5 valves.")
+  _ = paper.find("Only one set of 5 works. Write its letters here.")
+  expect blanks_across(paper, 996, 40) == 5
+}
+
+// No answer of more than 10 valves is known, but a hard town has 23 that can be closed.
+test "any number of blanks fit in their panel, clear of its words and of each other" {
+  count = each(6..24)
+  paper = canvas.paint("<svg>{answer_blanks(count).xml()}</svg>")
+  inspector.expect_room_for_words(paper)
+  least_width = if count <= 12 { 38 } else { 14 }
+  expect blanks_across(paper, 972, least_width) + blanks_across(paper, 1020, least_width) == count
+  for row in [945, 996, 1047] { expect paper.stripes((21, row), (779, row)).size == 1 }
+}
