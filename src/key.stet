@@ -30,24 +30,53 @@ fn answer(puzzle: Puzzle) -> Html {
 }
 
 fn nearest(puzzle: Puzzle) -> Html {
+  town = puzzle.town
   closed = puzzle.findings.nearest
-  fence = puzzle.findings.fence
-  missed = fence.filter(valve => not closed.has(valve))
+  (remedy, outcome) = fence_words(puzzle)
   mistake(20, puzzle, closed, "Why not the nearest valves?", [
-    "Close {named(puzzle.town, closed)}, and the water still finds",
-    "a way in: follow the arrows. Closing {named(puzzle.town, missed)} too",
-    "would stop it, but that makes {fence.size} valves, not {closed.size}.",
+    "Close {named(town, closed)}, and the water still finds",
+    "a way in: follow the arrows. {remedy}",
+    outcome,
   ])
+}
+
+// Returns two lines on what would come of closing the rest of the fence.
+fn fence_words(puzzle: Puzzle) -> (Text, Text) {
+  (town, found) = (puzzle.town, puzzle.findings)
+  if puzzle.stuck is some(stuck) and found.fence.has(stuck) {
+    return ("{named(town, [stuck])} is stuck open,", "so the water has to be stopped farther out.")
+  }
+
+  missed = found.fence.filter(valve => not found.nearest.has(valve))
+  outcome = if found.fence.size == found.answer.size {
+    "would stop it, and that is the answer."
+  } else {
+    "would stop it, but that makes {found.fence.size} valves, not {found.answer.size}."
+  }
+
+  ("Closing {named(town, missed)} too", outcome)
 }
 
 fn shortcut(puzzle: Puzzle) -> Html {
   town = puzzle.town
   closed = puzzle.findings.shortcut
-  mistake(408, puzzle, closed, "Why mind the buildings?", [
-    "Close {named(town, closed)}, and the burst runs dry.",
-    "But that also cuts off the water to",
-    "the {page.listed(page.cut_off(town, closed))}.",
-  ])
+  if puzzle.stuck is some(stuck) and closed.has(stuck) {
+    rest = closed.filter(valve => valve != stuck)
+    return mistake(408, puzzle, rest, "Why mind the stuck valve?", [
+      "Close {named(town, rest)}, and the water still finds",
+      "a way in, because {named(town, [stuck])} is stuck open.",
+    ])
+  }
+
+  // Only a stuck valve calls for more than five letters, which need a line to themselves.
+  (first, second) = if closed.size <= 5 {
+    ("Close {named(town, closed)}, and the burst runs dry.", "But that also cuts off the water to")
+  } else {
+    ("Close {named(town, closed)},", "and the burst runs dry. But that also cuts off")
+  }
+
+  last = "the {page.listed(page.cut_off(town, closed))}."
+  mistake(408, puzzle, closed, "Why mind the buildings?", [first, second, last])
 }
 
 fn mistake(x: Int, puzzle: Puzzle, closed: [Size], title: Str, reason: [Text]) -> Html {

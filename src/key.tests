@@ -4,7 +4,7 @@ import ./inspector
 import ./level { Level }
 import ./looks
 import ./marking
-import ./puzzle
+import ./puzzle { Puzzle }
 import ./reader { Drawing, Point, Zones }
 import ./sheet
 import ./art
@@ -158,4 +158,114 @@ test "the legend explains a stuck valve, and everything still has room" {
   inspector.expect_stuck_in_legend(paper)
   inspector.expect_room_for_words(paper)
   inspector.expect_room_for_maps(source)
+}
+
+// Returns the words under a mistake's map, as one line.
+fn reason(paper: canvas.Canvas, x: Int) -> Text {
+  lines = paper.labels.filter(label => label.at.0 == x and label.at.1 > 1000)
+  expect lines.all(line => line.high.0 <= x + 378)
+  lines.map(line => line.words).join(" ")
+}
+
+fn letter_list(drawing: Drawing, valves: [Point]) -> Text { page.listed(drawing.letters(valves)) }
+
+fn expect_true_nearest(near: Drawing, words: Str, answer: [Point]) {
+  zones = near.zones()
+  closed = near.points("closed")
+  fence = zones.valves
+    .filter(((_, one, other)) => (one == zones.burst) != (other == zones.burst))
+    .map(((at, _, _)) => at)
+  ending = if fence.has(zones.stuck[0]) {
+    expect not zones.works(fence.filter(valve => valve != zones.stuck[0]))
+    "{letter_list(near, zones.stuck)} is stuck open, so the water has to be stopped farther out."
+  } else {
+    expect zones.works(fence) and (fence == answer or fence.size > answer.size)
+    missed = letter_list(near, fence.filter(valve => not closed.has(valve)))
+    if fence == answer {
+      "Closing {missed} too would stop it, and that is the answer."
+    } else {
+      "Closing {missed} too would stop it, but that makes {fence.size} valves, not {answer.size}."
+    }
+  }
+
+  expect not near.leak.is_empty()
+  expect words
+    == "Close {letter_list(near, closed)}, and the water still finds a way in: "
+      + "follow the arrows. {ending}"
+}
+
+fn expect_true_shortcut(short: Drawing, words: Str, answer: [Point]) {
+  zones = short.zones()
+  closed = short.points("closed")
+  expect closed.size <= answer.size
+  ending =
+    words.strip_prefix("Close {letter_list(short, closed)}, and the ") else panic("its valves")
+  if short.leak.is_empty() {
+    expect ending.starts_with("burst runs dry. But that also cuts off the ")
+    named_dry = reader.between(ending.replace("the water to ", ""), "off the ", ".")
+    expect named_dry.replace(" and ", ", ").split_text(", ").map(name => "{name}").sorted()
+      == dry_names(short)
+    return
+  }
+
+  expect ending
+    == "water still finds a way in, because {letter_list(short, zones.stuck)} is stuck open."
+  expect not zones.wet(closed + zones.stuck).has(zones.burst)
+
+  // The buildings are left out only if no other set that's as small as the answer dries the burst.
+  expect Zones { ..zones, buildings: [] }.working_sets(answer.size) == [copy answer]
+}
+
+fn expect_true_stuck_key(usual: Puzzle, made: Puzzle, letter: Str) {
+  (sheet_svg, key_svg) = (sheet.svg(made), svg(made))
+  [town] = reader.maps(sheet_svg) else panic("the sheet has one map")
+  [solved, near, short] = reader.maps(key_svg) else panic("the key has three maps")
+  paper = canvas.paint(key_svg)
+  for page in [canvas.paint(sheet_svg), paper] { inspector.expect_room_for_words(page) }
+
+  // Every map is of the seed's own town, with just that valve stuck.
+  usual_near = reader.maps(svg(usual))[1]
+  valves = usual_near.points("valve")
+  for drawing in [town, solved, near, short] {
+    expect shapes(drawing) == shapes(usual_near) and drawing.points("valve") == valves
+    expect valves.all(valve => drawing.letters([valve]) == usual_near.letters([valve]))
+    expect letter_list(drawing, drawing.points("stuck")) == letter
+  }
+
+  for drawing in [solved, near, short] { inspector.expect_true_flow(drawing, made.level) }
+
+  count = reader.between(sheet_svg, "with just ", " valves").to_int() else panic("a count")
+  answer = solved.points("closed")
+  expect town.zones().working_sets(count) == [answer] and answer.size == count
+  expect reader.between(key_svg, "The answer: close ", "<") == letter_list(town, answer)
+  expect key_svg.contains("no other set of {count}.")
+
+  stuck = town.points("stuck")
+  expect near.points("closed") == usual_near.points("closed").filter(at => not stuck.has(at))
+  expect_true_nearest(near, reason(paper, 20), answer)
+  expect_true_shortcut(short, reason(paper, 408), answer)
+  expect key_svg.contains("Why mind the buildings?") == short.leak.is_empty()
+}
+
+test "whichever valve is stuck, the key has the sheet's only answer, and is truthful" {
+  set_time_limit(120s)
+  (seed, level) = each((0, Level.easy), (3, Level.easy), (5, Level.easy), (12, Level.medium))
+  usual = puzzle.make(seed, level)
+  for valve in usual.town.network().valves() {
+    made = usual.with_stuck(valve) catch _ {
+      expect usual.findings.answer.has(valve)
+      continue
+    }
+
+    expect_true_stuck_key(usual, made, map.letter(usual.town, valve))
+  }
+}
+
+test "the key is truthful and fits when a stuck valve makes the answer much larger" {
+  set_time_limit(120s)
+  (seed, level, letter) = each((7, Level.medium, "J"), (9, Level.hard, "S"))
+  usual = puzzle.make(seed, level)
+  made = usual.with_stuck(marking.read_try(usual.town, letter)[0])
+  expect made.findings.answer.size >= 8
+  expect_true_stuck_key(usual, made, letter)
 }

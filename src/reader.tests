@@ -74,6 +74,7 @@ pub fn Drawing.letters(self, valves: [Point]) -> List<Text> {
 pub data Zones {
   of_piece: List<Int>,
   valves: List<(Point, Int, Int)>,
+  stuck: List<Point>,
   reservoirs: List<Int>,
   buildings: List<Int>,
   burst: Int,
@@ -100,6 +101,7 @@ pub fn Drawing.zones(self) -> Zones {
   Zones {
     of_piece: labels,
     valves: valves.map(at => (at, @labels_at(labels, at)[0], @labels_at(labels, at)[1])),
+    stuck: @points("stuck"),
     reservoirs: @points("reservoir").map(at => @labels_at(labels, at)[0]),
     buildings: @points("building").map(at => @labels_at(labels, at)[0]),
     burst: @labels_at(labels, @points("burst")[0])[0],
@@ -136,10 +138,11 @@ pub fn Zones.works(self, closed: [Point]) -> Bool {
   not wet.has(@burst) and @buildings.all(zone => wet.has(zone))
 }
 
-// Tries every set of up to `limit` valves.
+// Tries every set of up to `limit` valves that can be closed.
 pub fn Zones.working_sets(self, limit: Int) -> List<List<Point>> {
   var sets: List<List<Point>> = [[]]
   for (at, _, _) in @valves {
+    if @stuck.has(at) { continue }
     sets += sets.filter(set => set.size < limit).map(set => set + [at])
   }
 
