@@ -25,7 +25,7 @@ fn lines(puzzle: Puzzle, mark: Mark, with_hint: Bool) -> List<Text> {
   town = puzzle.town
   cut_off = page.cut_off(town, mark.closed).sorted()
   var said: List<Text> = [
-    "You closed {if mark.closed.is_empty() { "no valves" } else { named(town, mark.closed) }}.",
+    closed_line(town, mark),
     burst_line(town, mark),
     if cut_off.is_empty() {
       "Every named building has water."
@@ -51,6 +51,12 @@ fn lines(puzzle: Puzzle, mark: Mark, with_hint: Bool) -> List<Text> {
   }
 
   said
+}
+
+fn closed_line(town: Town, mark: Mark) -> Text {
+  line = "You closed {if mark.closed.is_empty() { "no valves" } else { named(town, mark.closed) }}."
+  stuck = mark.stuck else return line
+  "{line} {map.letter(town, stuck)} is stuck open."
 }
 
 fn burst_line(town: Town, mark: Mark) -> Text {

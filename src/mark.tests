@@ -16,11 +16,15 @@ data Marker { drawing: Drawing, zones: Zones, answer: List<Point> }
 fn Marker.new(made: Puzzle) -> Marker {
   drawing = reader.maps(sheet.svg(made))[0]
   zones = drawing.zones()
-  [answer] = zones.working_sets(made.level.answer_size()) else panic("one answer")
+  [answer] = zones.working_sets(made.findings.answer.size) else panic("one answer")
   Marker { drawing, zones, answer }
 }
 
 fn Marker.letter(self, valve: Point) -> Text { @drawing.letters([valve])[0] }
+
+fn Marker.closed_by(self, tried: [Point]) -> List<Point> {
+  tried.filter(valve => not @zones.stuck.has(valve))
+}
 
 // Returns the valves on every open way to the burst from the last of these zones.
 fn Marker.ways(self, closed: [Point], visited: [Int]) -> List<List<Point>> {
@@ -73,7 +77,8 @@ fn Marker.dry_names(self, closed: [Point]) -> List<Text> {
 }
 
 // Returns the lines that need no --hint.
-fn Marker.lines(self, closed: [Point]) -> List<Text> {
+fn Marker.lines(self, tried: [Point]) -> List<Text> {
+  closed = @closed_by(tried)
   var said = List<Text>()
   said.push(
     if closed.is_empty() {
@@ -82,6 +87,8 @@ fn Marker.lines(self, closed: [Point]) -> List<Text> {
       "You closed {in_words(@drawing.letters(closed), "and")}."
     }
   )
+  if closed.size < tried.size { said[0].add(" {@letter(@zones.stuck[0])} is stuck open.") }
+
   said.push(match @route(closed) {
     none => "The burst runs dry."
     some(way) =>
@@ -108,7 +115,8 @@ fn Marker.lines(self, closed: [Point]) -> List<Text> {
   said + ["You could open {in_words(@drawing.letters(spare), "or")} again."]
 }
 
-fn Marker.hint(self, closed: [Point]) -> List<Text> {
+fn Marker.hint(self, tried: [Point]) -> List<Text> {
+  closed = @closed_by(tried)
   if closed.sorted() == @answer.sorted() { return [] }
   if @route(closed) is some(way) {
     on_route = way.filter(valve => @answer.has(valve))
@@ -170,8 +178,9 @@ fn Marker.least_length(self, open: [Point]) -> Int {
   (lengths.get(@drawing.points("burst")[0]) else panic("a path")) / 80
 }
 
-fn expect_true_page(made: Puzzle, marker: Marker, closed: [Point]) {
-  source = svg(made, marked(made, marker.drawing.letters(closed)), true)
+fn expect_true_page(made: Puzzle, marker: Marker, tried: [Point]) {
+  closed = marker.closed_by(tried)
+  source = svg(made, marked(made, marker.drawing.letters(tried)), true)
   [drawing] = reader.maps(source) else panic("a mark has one map")
   paper = canvas.paint(source)
   inspector.expect_room_for_words(paper)
@@ -180,15 +189,15 @@ fn expect_true_page(made: Puzzle, marker: Marker, closed: [Point]) {
   // Apart from its legend, the page says just this.
   expect paper.labels.filter(label => label.at.1 < 900).map(label => label.words)
     == ["Shut Off the Leak: Your try", "Puzzle {made.seed}, {made.level.name}"]
-      + marker.lines(closed)
-      + marker.hint(closed)
+      + marker.lines(tried)
+      + marker.hint(tried)
 
   // The map is the sheet's, with the try's valves closed.
   expect drawing.pieces.map(piece => (piece.start, piece.end))
     == marker.drawing.pieces.map(piece => (piece.start, piece.end))
   valves = marker.drawing.points("valve")
   expect valves.all(valve => drawing.letters([valve]) == [marker.letter(valve)])
-  expect drawing.points("closed") == closed
+  expect drawing.points("closed") == closed and drawing.points("stuck") == marker.zones.stuck
 
   path = drawing.leak.reversed()
   way = marker.route(closed) else {
@@ -269,4 +278,55 @@ test "a crossing is unmistakable when the route passes both over it and under it
   expect Set.of(path).size < path.size
   closed = marker.drawing.points("valve").filter(valve => letters.contains(marker.letter(valve)))
   expect_true_page(made, marker, closed)
+}
+
+test "whichever valve is stuck, a mark is true, and naming that valve only adds a sentence" {
+  set_time_limit(120s)
+  (seed, level) = each((0, Level.easy), (3, Level.easy), (11, Level.easy), (12, Level.medium))
+  usual = puzzle.make(seed, level)
+  var rng = random.new(seed)
+  for valve in usual.town.network().valves() {
+    made = usual.with_stuck(valve) catch _ {
+      expect usual.findings.answer.has(valve)
+      continue
+    }
+
+    marker = Marker(made)
+    sentence = " {map.letter(made.town, valve)} is stuck open."
+    for tried in marker.tries(12, edit rng) {
+      closed = marker.closed_by(tried)
+      without = marked(made, marker.drawing.letters(closed))
+      naming = marked(made, marker.drawing.letters(closed + marker.zones.stuck))
+      expect lines(made, without, true) == marker.lines(closed) + marker.hint(closed)
+      expect lines(made, naming, true)
+        == marker.lines(closed + marker.zones.stuck) + marker.hint(closed)
+      expect svg(made, naming, true).replace(sentence, "") == svg(made, without, true)
+    }
+  }
+}
+
+test "with a valve stuck, a mark's page has its lines, its map and a true legend" {
+  set_time_limit(120s)
+  (seed, level, letter) =
+    each((11, Level.easy, "H"), (12, Level.medium, "U"), (18, Level.hard, "D"))
+  usual = puzzle.make(seed, level)
+  made = usual.with_stuck(marking.read_try(usual.town, letter)[0])
+  marker = Marker(made)
+  var rng = random.new(seed)
+  for tried in marker.tries(4, edit rng) { expect_true_page(made, marker, tried) }
+
+  paper = canvas.paint(svg(made, marked(made, [letter]), true))
+  inspector.expect_true_legend(paper)
+  inspector.expect_stuck_in_legend(paper)
+}
+
+test "the longest first line fits the paper, whichever valve is stuck" {
+  set_time_limit(120s)
+  made = puzzle.make(3, :hard)
+  valves = made.town.network().valves()
+  plain = marking.judge(made, valves)
+  for stuck in valves {
+    line = closed_line(made.town, Mark { ..plain, closed: valves.filter(at => at != stuck), stuck })
+    expect 20.0 + font.width(line, F64(page.Type.body.size), false) <= 780.0
+  }
 }

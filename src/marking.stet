@@ -13,6 +13,7 @@ pub type Hint = close(Size) | open(Size)
 
 pub data Mark {
   closed: List<Size>,
+  stuck: Size?,        // The stuck valve, if the try named it.
   route: List<Size>?,  // Its mains lead back from the burst. There's none if the burst is dry.
   verdict: Verdict,
   hint: Hint?,
@@ -31,7 +32,7 @@ fn letters_of(town: Town) -> List<u8> {
 
 pub type BadTry = not_a_letter(Char) | no_such_valve(Char)
 
-// Returns the valves that a try such as "u, m l,Gg" closes.
+// Returns the valves that a try such as "u, m l,Gg" names.
 pub fn read_try(town: Town, typed: Str) -> List<Size> {
   claim if succeeds { is_valve_set(town.network(), result) }
 
@@ -47,25 +48,32 @@ pub fn read_try(town: Town, typed: Str) -> List<Size> {
   town.network().valves().filter(valve => capitals.bytes.has(letters[valve]))
 }
 
-pub fn judge(puzzle: Puzzle, closed: [Size]) -> Mark {
-  proved require is_valve_set(puzzle.town.network(), closed)
+pub fn judge(puzzle: Puzzle, tried: [Size]) -> Mark {
+  proved require is_valve_set(puzzle.town.network(), tried)
 
-  spec pipework = puzzle.town.network()
-  claim result.closed == closed
-  claim (result.route is none) == not pipework.is_supplied(closed, pipework.burst)
-  claim if result.route is some(path) {
-    route.is_route(pipework, letters_of(puzzle.town), closed, path)
+  // The try closes all that it names but a stuck valve, and is judged by what it closes.
+  claim result.closed == tried.filter(valve => puzzle.stuck != valve)
+  claim every valve: Size {
+    (result.stuck == valve) == (puzzle.stuck == valve and tried.has(valve))
   }
 
-  claim is_true_verdict(pipework, puzzle.findings.answer, closed, result.verdict)
-  claim leads_to(puzzle.findings.answer, closed, result.hint)
+  spec pipework = puzzle.network()
+  claim (result.route is none) == not pipework.is_supplied(result.closed, pipework.burst)
+  claim if result.route is some(path) {
+    route.is_route(pipework, letters_of(puzzle.town), result.closed, path)
+  }
 
-  network = puzzle.town.network()
+  claim is_true_verdict(pipework, puzzle.findings.answer, result.closed, result.verdict)
+  claim leads_to(puzzle.findings.answer, result.closed, result.hint)
+
+  closed = tried.filter(valve => puzzle.stuck != valve)
+  network = puzzle.network()
   letters = letters_of(puzzle.town)
   answer = puzzle.findings.answer
   path = route.find(network, letters, closed)
   Mark {
     closed,
+    stuck: tried.first_where(valve => puzzle.stuck == valve),
     route: path,
     verdict: verdict(network, answer, closed),
     hint: hint(network, letters, answer, closed, path),
