@@ -1,4 +1,5 @@
-// shut-off-the-leak SEED [--level LEVEL] [--key | --try LETTERS [--hint] [--words]] [-o FILE]
+// shut-off-the-leak SEED [--level LEVEL] [--stuck LETTER]
+//   [--key | --try LETTERS [--hint] [--words]] [-o FILE]
 import cli
 import io
 import ./key
@@ -7,11 +8,13 @@ import ./mark
 import ./marking
 import ./puzzle { Puzzle }
 import ./sheet
+import ./stuck
 
 // Makes a water main puzzle as an SVG page. The same seed and level always give the same puzzle.
 data Options {
   seed: Int,               // any whole number
   level: Level = :medium,  // how large the town is
+  stuck: Text?,            // make this valve stuck open, so that nobody can close it
   key: Bool,               // make the answer key instead of the sheet
   letters: Text?,          // mark a try that closes these valves, instead of making the sheet
   hint: Bool,              // with --try, add a hint toward the answer
@@ -25,6 +28,7 @@ data Options {
 Options is cli.Cli {
   seed as "SEED",
   level as "-l --level",
+  stuck as "-s --stuck LETTER",
   key as "-k --key",
   letters as "-t --try LETTERS",
   words as "-w --words",
@@ -51,8 +55,15 @@ fn complaint(problem: marking.BadTry) -> LogLine {
 
 fn main() -> u8 {
   options = cli.read<Options>("shut-off-the-leak") catch e { return cli.report(e) }
-  made = puzzle.make(options.seed, options.level) catch _ {
+  usual = puzzle.make(options.seed, options.level) catch _ {
     return io.report(1, "shut-off-the-leak: found no puzzle for this seed, so try another")
+  }
+
+  made = match options.stuck {
+    none => usual
+    some(letter) => usual.with_stuck(stuck.read(usual.town, letter)) catch e {
+      return io.report(2, "shut-off-the-leak: can't use --stuck {letter}: {e.reason}")
+    }
   }
 
   text = output(options, made) catch e { return io.report(2, "shut-off-the-leak: {complaint(e)}") }

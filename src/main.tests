@@ -134,3 +134,105 @@ test "the help covers marking" with scenarios {
     expect run_command("--help").stdout.contains(each("-t, --try LETTERS", "--hint", "-w, --words"))
   })
 }
+
+test "--stuck changes a mark's lines only if the try names that valve" with scenarios {
+  set_time_limit(120s)
+  with_tool(() => {
+    expect_lines("12 --stuck F --try GKLN --words", [
+      "You closed G, K, L and N.",
+      "Water still gets to the burst, through F, U and Q.",
+      "Every named building has water.",
+      "That does not work yet.",
+    ])
+
+    expect_lines("12 -s f -t FGKLN --hint -w", [
+      "You closed G, K, L and N. F is stuck open.",
+      "Water still gets to the burst, through F, U and Q.",
+      "Every named building has water.",
+      "That does not work yet.",
+      "Hint: close U.",
+    ])
+
+    expect_lines("12 --stuck A --try AGLMU --hint --words", [
+      "You closed G, L, M and U. A is stuck open.",
+      "The burst runs dry.",
+      "Every named building has water.",
+      "That is the answer!",
+    ])
+
+    expect_lines("12 --stuck A --try ABGLMU --words", [
+      "You closed B, G, L, M and U. A is stuck open.",
+      "The burst runs dry.",
+      "Every named building has water.",
+      "That works, but 4 valves are enough.",
+      "You could open B again.",
+    ])
+
+    expect_lines("11 --level easy --stuck C --try c --words", [
+      "You closed no valves. C is stuck open.",
+      "Water still gets to the burst, through K and H.",
+      "Every named building has water.",
+      "That does not work yet.",
+    ])
+
+    expect_lines("18 --level hard --stuck D --try DNQ --hint --words", [
+      "You closed N and Q. D is stuck open.",
+      "Water still gets to the burst, through D and E.",
+      "You cut off the fire station and hospital.",
+      "That does not work yet.",
+      "Hint: close E.",
+    ])
+  })
+}
+
+test "--stuck works for the sheet, the key and a mark, with a new answer if need be"
+    with scenarios {
+  set_time_limit(120s)
+  with_tool(() => {
+    usual = puzzle.make(12, :medium)
+    made = usual.with_stuck(marking.read_try(usual.town, "U")[0])
+    expect run_command("12 -s u") == CommandResult { stdout: sheet.svg(made) }
+    expect run_command("12 --stuck U --key") == CommandResult { stdout: key.svg(made) }
+    expect run_command("12 -s U -t '' -o mark.svg") == CommandResult {}
+    expect read_file("mark.svg") == mark.svg(made, marking.judge(made, []), false)
+    expect_lines("12 -s U -t GLMU --hint -w", [
+      "You closed G, L and M. U is stuck open.",
+      "Water still gets to the burst, through F, U and Q.",
+      "Every named building has water.",
+      "That does not work yet.",
+      "Hint: close Q.",
+    ])
+  })
+}
+
+test "a letter that can't be stuck exits with 2, says why, and prints and saves nothing"
+    with scenarios {
+  set_time_limit(120s)
+  with_tool(() => {
+    (arguments, reason) = each(
+      ("11 --level easy --stuck Q", "Q: this map has no such valve"),
+      ("11 -l easy -s i -t B", "i: this map has no such valve"),
+      ("12 --stuck AB --key", "AB: it has to be a single letter"),
+      ("11 -l easy -s AA", "AA: it has to be a single letter"),
+      ("11 -l easy -s 'A '", "\"A \": it has to be a single letter"),
+      ("11 -l easy -s ''", "\"\": it has to be a single letter"),
+      ("11 -l easy -s 7", "7: it has to be a single letter"),
+      ("11 -l easy -s é", "é"),
+      ("11 -l easy -s M", "M: with that valve stuck, no set of valves works"),
+      ("11 -l easy -s B --key", "B: with that valve stuck, there's more than one answer"),
+      ("2 -l easy -s G -t A -w", "G: with that valve stuck, the nearest valves are the answer"),
+      ("11 -l easy -s C -t Q", "no valve Q"),
+    )
+    for out in ["", "-o page.svg"] {
+      result = run_command("{arguments} {out}")
+      expect result.exit_code == 2 and result.stdout == "" and result.stderr.contains(reason)
+      expect read_file("page.svg") is none
+    }
+  })
+}
+
+test "the help covers a stuck valve" with scenarios {
+  with_tool(() => {
+    expect run_command("--help").stdout.contains(each("-s, --stuck LETTER", "stuck open"))
+  })
+}

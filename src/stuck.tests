@@ -4,9 +4,7 @@ import ./puzzle { Puzzle }
 import ./reader { Point, Zones }
 import ./sheet
 
-fn with_letter(made: Puzzle, letter: Str) -> Puzzle {
-  made.with_stuck(marking.read_try(made.town, letter)[0])
-}
+fn with_letter(made: Puzzle, letter: Str) -> Puzzle { made.with_stuck(read(made.town, letter)) }
 
 test "the answer changes only if it had the stuck valve, and the mistakes only as they must" {
   set_time_limit(120s)

@@ -24,6 +24,12 @@ test "$(grep -c "class='valve closed'" mark.svg)" = 25  # One is in the legend.
 grep -qF '>Hint: open A.<' mark.svg
 "$PROGRAM" 12 --try '' --words | grep -Fx 'You closed no valves.'
 
+# The largest answer that a stuck valve is known to call for, and the largest try against it.
+"$PROGRAM" 136 --level hard --stuck R | grep -F 'It can be done with just 10 valves.'
+"$PROGRAM" 136 --level hard --stuck R --try ABCDEFGHJKLMNPQRSTUVWXYZ --hint -o mark.svg
+test "$(grep -c "class='valve closed'" mark.svg)" = 24
+grep -qF 'Y and Z. R is stuck open.<' mark.svg
+
 code=0
 "$PROGRAM" 7 -o missing/sheet.svg 2> err || code=$?
 test "$code" = 1
