@@ -5,7 +5,7 @@ import ./solver { is_valve_set, works }
 
 // Returns the zone, as the places that are wet, and its fence. `valves` are all of the network's.
 pub fn around_burst(network: Network, valves: [Size]) -> (Flow, List<Size>) {
-  proved require is_valve_set(network, valves)
+  proved require network.stuck is none, is_valve_set(network, valves)
   proved require every index, pipe in network.pipes { valves.has(index) == pipe.has_valve }
   claim is_valve_set(network, result.1)
 
@@ -62,7 +62,7 @@ spec fn dries_zone(network: Network, valves: [Size], set: [Size]) -> Bool {
 }
 
 proof fn fence_works(network: Network, valves: [Size], fence: [Size], set: [Size]) {
-  require is_fence(network, valves, fence), works(network, set)
+  require network.stuck is none, is_fence(network, valves, fence), works(network, set)
   claim works(network, fence)
 
   // The set leaves the whole zone dry. So no reservoir is in it, and no building's water passes it.

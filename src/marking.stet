@@ -58,6 +58,7 @@ pub fn judge(puzzle: Puzzle, tried: [Size]) -> Mark {
   }
 
   spec pipework = puzzle.network()
+  claim if puzzle.stuck is some(valve) { not result.closed.has(valve) }
   claim (result.route is none) == not pipework.is_supplied(result.closed, pipework.burst)
   claim if result.route is some(path) {
     route.is_route(pipework, letters_of(puzzle.town), result.closed, path)

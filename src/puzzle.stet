@@ -17,12 +17,25 @@ pub type Puzzle {
 }
   claim if @stuck is none { @findings.hold(@town.network(), @level.answer_size()) }
   claim if @stuck is none { review.are_nearest(@town, @findings.nearest) }
+  claim if @stuck is some(valve) {
+    stuck.hold(@findings, Network { ..@town.network(), stuck: valve }, valve)
+  }
 
-pub fn Puzzle.network(self) -> Network { Network { ..@town.network(), stuck: @stuck } }
+pub fn Puzzle.network(self) -> Network {
+  claim result.stuck == @stuck
+
+  Network { ..@town.network(), stuck: @stuck }
+}
 
 // Returns the puzzle that the same town makes when this valve can't be closed.
 pub fn Puzzle.with_stuck(self, valve: Size) -> Puzzle {
   require @stuck is none, @network().can_close(valve)
+  claim if succeeds { result.stuck == valve and result.town == @town }
+
+  // Only one of the answer's own valves is ever refused, or changes the answer.
+  claim if not @findings.answer.has(valve) {
+    succeeds and result.findings.answer == @findings.answer
+  }
 
   Puzzle { ..self, findings: stuck.findings(@town, @findings, valve), stuck: valve }
 }
@@ -36,6 +49,8 @@ const max_layouts = 10_000
 const patience = 400
 
 pub fn make(seed: Int, level: Level) -> Puzzle {
+  claim if succeeds { result.stuck is none }
+
   var rng = random.stream(seed, Int(level))
   for _ in 0..max_layouts {
     laid_out = layout.lay_out(level, edit rng) else continue

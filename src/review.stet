@@ -51,6 +51,12 @@ pub spec fn Findings.hold(self, network: Network, size: Size) -> Bool {
     and any building in network.buildings { not network.is_supplied(@shortcut, building) }
 }
 
+pub spec fn is_shortcut(network: Network, set: [Size]) -> Bool {
+  solver.is_valve_set(network, set)
+    and not network.is_supplied(set, network.burst)
+    and any building in network.buildings { not network.is_supplied(set, building) }
+}
+
 // Where a valve is, measured from the burst.
 spec fn east(town: Town, valve: Size) -> Int {
   main = town.mains.get(valve) else return 0
@@ -62,7 +68,7 @@ spec fn south(town: Town, valve: Size) -> Int {
   main.from.row + main.to.row - 2 * town.burst().row
 }
 
-spec fn squared_reach(town: Town, valve: Size) -> Int {
+pub spec fn squared_reach(town: Town, valve: Size) -> Int {
   east(town, valve) * east(town, valve) + south(town, valve) * south(town, valve)
 }
 
@@ -157,6 +163,8 @@ fn review_answer(town: Town, network: Network, nearest: [Size], fence: [Size]) -
 
 // Looks among the smallest sets that dry the burst for one that dries a building too.
 pub fn find_shortcut(network: Network, limit: Size) -> List<Size>? {
+  claim if result is some(set) { is_shortcut(network, set) and set.size <= limit }
+
   unmarked = Network { ..network, buildings: [] }
   shortcuts = solver.smallest_sets(unmarked, limit)
   shortcut = try shortcuts.first_where(set => dries_a_building(network, set))

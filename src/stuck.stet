@@ -2,7 +2,7 @@
 import ./map
 import ./network { Network }
 import ./review { Findings }
-import ./solver
+import ./solver { includes, is_only_answer, is_valve_set, works }
 import ./town { Town }
 
 // Why a letter can't be used. The last three would break a promise that every puzzle makes.
@@ -22,24 +22,83 @@ pub fn read(town: Town, typed: Str) -> Size {
     else fail Refusal.no_such_valve
 }
 
+// What the pages say of a network's findings, when `valve` is its stuck one.
+pub spec fn hold(found: Findings, network: Network, valve: Size) -> Bool {
+  is_only_answer(network, found.answer)
+    and is_valve_set(network, found.answer)
+    and is_valve_set(network, found.nearest)
+    and network.is_supplied(found.nearest, network.burst)
+    and includes(found.fence, found.nearest)
+    and (found.fence.has(valve)
+      or (is_valve_set(network, found.fence) and works(network, found.fence)))
+    and (found.shortcut.has(valve) or review.is_shortcut(network, found.shortcut))
+    and found.shortcut.size <= found.answer.size
+}
+
 // Returns the findings for a town whose `valve` is stuck, given those for when none is. The fence
 // and the shortcut may still have that valve, and then the key says what goes wrong with them.
 pub fn findings(town: Town, usual: Findings, valve: Size) -> Findings {
+  proved require usual.hold(town.network(), usual.answer.size)
+
+  spec pipework = Network { ..town.network(), stuck: valve }
+  claim if succeeds { hold(result, pipework, valve) }
+  claim if not usual.answer.has(valve) { succeeds and result.answer == usual.answer }
+
   network = Network { ..town.network(), stuck: valve }
+  proof works_without(town.network(), valve)
   answer = if usual.answer.has(valve) { new_answer(town, network) } else { usual.answer }
-  Findings {
-    answer,
-    nearest: usual.nearest.filter(other => other != valve),
-    fence: usual.fence,
-    shortcut: if usual.shortcut.has(valve) {
-      review.find_shortcut(network, answer.size) else usual.shortcut
-    } else {
-      usual.shortcut
-    },
+  prove is_only_answer(network, answer) and usual.answer.size <= answer.size
+
+  nearest = usual.nearest.filter(other => other != valve)
+  prove is_valve_set(network, nearest) and includes(usual.fence, nearest)
+  proof less_closed_is_wetter(network, nearest, usual.nearest)
+  prove network.is_supplied(nearest, network.burst)
+
+  shortcut = if usual.shortcut.has(valve) {
+    review.find_shortcut(network, answer.size) else usual.shortcut
+  } else {
+    usual.shortcut
+  }
+
+  prove shortcut.has(valve) or review.is_shortcut(network, shortcut)
+  prove usual.fence.has(valve)
+    or (is_valve_set(network, usual.fence) and works(network, usual.fence))
+  Findings { answer, nearest, fence: usual.fence, shortcut }
+}
+
+proof fn less_closed_is_wetter(network: Network, part: [Size], set: [Size]) {
+  require includes(set, part), network.is_supplied(set, network.burst)
+  claim network.is_supplied(part, network.burst)
+}
+
+// A stuck valve rules out the sets that have it, and makes no difference to any other.
+proof fn works_without(network: Network, valve: Size) {
+  require network.stuck is none
+  claim every set: [Size] {
+    works(Network { ..network, stuck: valve }, set) == (works(network, set) and not set.has(valve))
   }
 }
 
 fn new_answer(town: Town, network: Network) -> List<Size> {
+  claim if succeeds {
+    is_only_answer(network, result) and is_valve_set(network, result)
+  }
+
+  claim if fails Refusal.no_answer {
+    every set: [Size] {
+      if is_valve_set(network, set) { not works(network, set) }
+    }
+  }
+
+  // Some other valve that can be closed is at least as near the burst as one of the answer's.
+  claim if succeeds { not is_all_nearest(town, network, result) }
+
+  prove every set: [Size] {
+    if is_valve_set(network, set) { set.size <= network.valves().size }
+  } by {
+    if is_valve_set(network, set) { pigeonhole(set, valve => valve, network.valves()) }
+  }
+
   answers = solver.smallest_sets(network, network.valves().size)
   answer = answers.first() else fail Refusal.no_answer
   if answers.size > 1 { fail Refusal.answers_tie }
@@ -47,8 +106,20 @@ fn new_answer(town: Town, network: Network) -> List<Size> {
   answer
 }
 
+spec fn is_all_nearest(town: Town, network: Network, set: [Size]) -> Bool {
+  every other: Size {
+    if network.can_close(other) and not set.has(other) {
+      every valve in set {
+        review.squared_reach(town, valve) < review.squared_reach(town, other)
+      }
+    }
+  }
+}
+
 // Whether each of these valves is nearer the burst than every other that can be closed.
 fn is_nearest(town: Town, network: Network, set: [Size]) -> Bool {
+  claim result == is_all_nearest(town, network, set)
+
   burst = town.burst()
   others = network.valves().filter(other => network.can_close(other) and not set.has(other))
   others.all(other => set.all(valve => {

@@ -134,7 +134,7 @@ pub fn Town.network(self) -> Network {
       and result.pipes[index].to == @end_place(main, main.to)
   }
 
-  claim result.burst == @place(@burst())
+  claim result.burst == @place(@burst()) and result.stuck is none
   claim every spot: Spot {
     if @has_spot(spot) {
       result.reservoirs.has(@place(spot)) == (@site(spot) is :reservoir)
