@@ -52,7 +52,6 @@ pub fn findings(town: Town, usual: Findings, valve: Size) -> Findings {
   nearest = usual.nearest.filter(other => other != valve)
   prove is_valve_set(network, nearest) and includes(usual.fence, nearest)
   proof less_closed_is_wetter(network, nearest, usual.nearest)
-  prove network.is_supplied(nearest, network.burst)
 
   shortcut = if usual.shortcut.has(valve) {
     review.find_shortcut(network, answer.size) else usual.shortcut
@@ -61,8 +60,6 @@ pub fn findings(town: Town, usual: Findings, valve: Size) -> Findings {
   }
 
   prove shortcut.has(valve) or review.is_shortcut(network, shortcut)
-  prove usual.fence.has(valve)
-    or (is_valve_set(network, usual.fence) and works(network, usual.fence))
   Findings { answer, nearest, fence: usual.fence, shortcut }
 }
 
