@@ -34,3 +34,41 @@ Each follows README.md or NOTES.md, but could trip up a guide or a visitor. The 
 5. **A try can be misread, and only its first line shows it.** `12 --try 'G, L, M and U'`, the
    answer as the key words it, also closes A, N and D, and is told that it cuts off the bakery.
    `12 -t GL -t MU` closes only M and U. Should these be refused?
+
+## 2027-01-08, of a00ded8 (a second look)
+**One small bug found.** I found no wrong answer, verdict or color.
+
+### The bug
+**A key can say "follow the arrows" under a map that has none.**
+- **Input:** `28 --stuck M --key`. Also `38 -l easy -s H -k` and `13 -l hard -s U -k`.
+- **Right answer:** the words under "Why not the nearest valves?" point to something on that map.
+  It's how the key shows why the mistake fails (SPEC.md, and rule 4 of NOTES.md). Every key that I
+  made with no valve stuck has an arrow there.
+- **What it did:** it says "Close L, N and Q, and the water still finds a way in: follow the
+  arrows", but the page's only arrow is the legend's. The orange band is there, and is a true path,
+  through A, D, E, H and M. So a reader can still work it out.
+- **How often:** 57 keys from the 3,000 towns below (24 easy, 22 medium and 11 hard). Each has the
+  stuck valve right beside the burst.
+
+### What I tried
+- The keys of 1,000 seeds at each level: 1 to 300, -1 to -300, dates, random 64-bit numbers, both
+  ends of the range, and numbers around powers of two. A separate checker read them back and solved
+  them. It agreed on the answer, the colors, the badges, the letters and the dots, and with NOTES.md
+  on the nearest valves, the fence, the loops and the hops. No town came twice. The slowest took 6 s.
+- Other ways that a visitor might read those maps. The answer is never the valves that are nearest
+  along the pipes, even with a tie, and it never works if the hops are taken for joins.
+- 300 of those keys have the same towns, answers and mistakes in the first finished build (9c21d96).
+  They're also the same, byte for byte, in another locale and time zone.
+- Following the hints from a random try, in 90 towns (951 marks). Each reached the answer, and none
+  touched a valve twice.
+- Printing a sheet, two keys and a mark to PDF in Chromium. Each is one page, on A4 and on Letter.
+- About 50 slips on the command line, such as `-key`, `-t --hint`, `-o --key` and unquoted spaces.
+  A full or closed standard output exits with 1, and `-o /dev/stdout >> FILE` keeps what was there.
+
+### For the owner to decide
+This follows README.md and NOTES.md. The first review's five questions still stand too.
+1. **A mark's two pieces of advice can pull apart.** `1 --try FHKLNP --hint --words` ends "You could
+   open F again. Hint: open K." But F is in the answer (F, H, L and U). A visitor who does both sets
+   the burst running, and the hints then have to close F again. For seeds 1 to 300 at medium, I took
+   the fence and one more valve. In 558 of the 3,911 such tries that work, every spare valve is one
+   of the answer's. With `--hint`, should the line about spare valves be left out?
