@@ -236,3 +236,30 @@ test "the help covers a stuck valve" with scenarios {
     expect run_command("--help").stdout.contains(each("-s, --stuck LETTER", "stuck open"))
   })
 }
+
+test "a try may have \"and\" between its letters, but anywhere else that's A, N and D"
+    with scenarios {
+  set_time_limit(120s)
+  with_tool(() => {
+    expect_lines("11 --level easy --try 'B, K and M' --words", [
+      "You closed B, K and M.",
+      "The burst runs dry.",
+      "Every named building has water.",
+      "That is the answer!",
+    ])
+
+    expect_lines("12 --stuck U --try 'g,l,m,q,AND r' --hint --words", [
+      "You closed G, L, M, Q and R.",
+      "The burst runs dry.",
+      "Every named building has water.",
+      "That is the answer!",
+    ])
+
+    expect_lines("12 --try 'and g' --words", [
+      "You closed A, D, G and N.",
+      "Water still gets to the burst, through M and K.",
+      "You cut off the bakery.",
+      "That does not work yet.",
+    ])
+  })
+}
