@@ -67,6 +67,12 @@ fn shapes(drawing: Drawing) -> List<(Point, Point)> {
   drawing.pieces.map(piece => (piece.start, piece.end))
 }
 
+// The answer is marked as the answer, when it's typed just as the key lists it.
+fn expect_answer_can_be_typed(made: Puzzle, key_svg: Str) {
+  typed = reader.between(key_svg, "The answer: close ", "<")
+  expect marking.judge(made, marking.read_try(made.town, typed)).verdict == :the_answer
+}
+
 test "solving the sheet by trying every set gives the key's answer, and the key is truthful" {
   set_time_limit(120s)
   level = each(Level.all)
@@ -85,6 +91,7 @@ test "solving the sheet by trying every set gives the key's answer, and the key 
   working = zones.working_sets(count)
   expect working == [solved.points("closed")] and working[0].size == count
   expect letters_in(reader.between(key_svg, "The answer: close", "<")) == town.letters(working[0])
+  expect_answer_can_be_typed(made, key_svg)
 
   for drawing in [solved, near, short] {
     expect shapes(drawing) == shapes(town)
@@ -239,6 +246,7 @@ fn expect_true_stuck_key(usual: Puzzle, made: Puzzle, letter: Str) {
   expect town.zones().working_sets(count) == [answer] and answer.size == count
   expect reader.between(key_svg, "The answer: close ", "<") == letter_list(town, answer)
   expect key_svg.contains("no other set of {count}.")
+  expect_answer_can_be_typed(made, key_svg)
 
   stuck = town.points("stuck")
   expect near.points("closed") == usual_near.points("closed").filter(at => not stuck.has(at))
