@@ -24,6 +24,7 @@
 10. Nobody closes a stuck valve: no answer, mistake or hint does, and naming it in a try never
     changes where the water goes. The rules above hold for the valves that can be closed.
 11. Without `--stuck`, every page and every line stays exactly as it is.
+12. The answer's valves, typed as a try just as the key lists them, are marked as the answer.
 
 ## Other rules
 - The sheet says how many valves it takes.
@@ -53,8 +54,8 @@
 - A mark lists valves and buildings alphabetically, except for the route's valves.
 - While the burst runs, the hint is to close the last of the answer's valves on the route. Once it's
   dry, the hint is to open the alphabetically first closed valve that isn't in the answer.
-- A try ignores only commas and plain spaces, so a tab or an accented letter is refused. The message
-  names the first character that's wrong, and gives a letter as a capital.
+- Only commas and plain spaces separate a try's words, so a tab or an accented letter is refused.
+  The message names the first character that's wrong, and gives a letter as a capital.
 - A stuck valve is a ragged, rust-colored disk with a dark letter, which prints as a middle gray.
 - The rules above on the nearest valves, the fence, the buildings and the crossings are about the
   town with no valve stuck. With one stuck, the key's mistakes change only as they must:

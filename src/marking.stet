@@ -32,19 +32,33 @@ fn letters_of(town: Town) -> List<u8> {
 
 pub type BadTry = not_a_letter(Char) | no_such_valve(Char)
 
-// Returns the valves that a try such as "u, m l,Gg" names.
+const separators = ascii_set(", ")
+
+// Leaves out a try's commas and spaces, and each "and" that has one of those on both sides.
+fn without_separators(typed: Str) -> Text {
+  words = typed.split_in(separators)
+  var kept = ""
+  for index, word in words {
+    is_joiner = 0 < index < words.size - 1 and word.equals_no_case_ascii("and")
+    if not is_joiner { kept.add(word) }
+  }
+
+  kept
+}
+
+// Returns the valves that a try such as "u, m l,Gg" or "B, K and M" names.
 pub fn read_try(town: Town, typed: Str) -> List<Size> {
   claim if succeeds { is_valve_set(town.network(), result) }
 
   letters = letters_of(town)
-  for char in typed.chars {
-    if char is ',' | ' ' { continue }
+  named = without_separators(typed)
+  for char in named.chars {
     capital = char.upper_ascii()
     if capital is not 'A'..='Z' { fail BadTry.not_a_letter(char) }
     if not letters.any(letter => Char(letter) == capital) { fail BadTry.no_such_valve(capital) }
   }
 
-  capitals = typed.upper_ascii()
+  capitals = named.upper_ascii()
   town.network().valves().filter(valve => capitals.bytes.has(letters[valve]))
 }
 
