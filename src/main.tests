@@ -263,3 +263,32 @@ test "a try may have \"and\" between its letters, but anywhere else that's A, N 
     ])
   })
 }
+
+test "an option with a value can't be given twice: that exits with 2, and prints and saves nothing"
+    with scenarios {
+  set_time_limit(120s)
+  with_tool(() => {
+    (arguments, name) = each(
+      ("12 --try GL --try MU --words", "--try"),
+      ("12 -t GL -w --try=MU -o one.svg", "--try"),
+      ("12 -t '' -tGL", "--try"),
+      ("12 --stuck C --stuck F --key", "--stuck"),
+      ("12 -s C -s C -o one.svg", "--stuck"),
+      ("-l hard 12 --level easy", "--level"),
+      ("12 -o one.svg --out two.svg", "--out"),
+    )
+    result = run_command(arguments)
+    expect result.exit_code == 2 and result.stdout == ""
+    expect result.stderr.contains("{name} was given twice")
+    expect read_file("one.svg") is none and read_file("two.svg") is none
+  })
+}
+
+test "an option with no value may be given twice" with scenarios {
+  set_time_limit(120s)
+  with_tool(() => {
+    (once, again) = each(("-k", "--key"), ("-t KE -w --hint", "--words --hint"))
+    result = run_command("11 -l easy {once} {again}")
+    expect result.exit_code == 0 and result == run_command("11 -l easy {once}")
+  })
+}
