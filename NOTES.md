@@ -67,5 +67,6 @@
     the rest of the usual set, through the stuck valve.
 - With a valve stuck, the answer counts as the nearest valves only if each of its valves is nearer
   than every other that can be closed. A tie in distance isn't refused.
-- If `--stuck` is given twice, the last one counts, as with the other options.
+- An option that takes a value is refused even if it's given the same one twice. One that takes
+  none, such as `--key`, may be repeated.
 - More than five blanks for the answer go in two rows.

@@ -54,7 +54,10 @@ fn complaint(problem: marking.BadTry) -> LogLine {
 }
 
 fn main() -> u8 {
-  options = cli.read<Options>("shut-off-the-leak") catch e { return cli.report(e) }
+  options = cli.read<Options>("shut-off-the-leak", reject_repeats: true) catch e {
+    return cli.report(e)
+  }
+
   usual = puzzle.make(options.seed, options.level) catch _ {
     return io.report(1, "shut-off-the-leak: found no puzzle for this seed, so try another")
   }
