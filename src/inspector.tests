@@ -53,6 +53,12 @@ pub fn expect_stuck_in_legend(paper: Canvas) {
   expect looks.look(paper, picture_beside(paper, "Stuck open")) == :stuck_valve
 }
 
+// Returns the words in a page's top right corner, as one line.
+pub fn corner(svg: Str) -> Text {
+  lines = canvas.paint(svg).labels.filter(label => label.low.0 > 400 and label.high.1 < 66)
+  lines.sorted_by(line => line.at.1).map(line => line.words).join(" ")
+}
+
 // Each map is on the page, and has its part of the paper to itself.
 pub fn expect_room_for_maps(svg: Str) {
   paper = canvas.paint(svg)

@@ -1,5 +1,6 @@
 // These tests run the real main on a simulated machine.
 import server/scenarios { CommandResult, read_file, run_command }
+import ./inspector
 
 fn with_tool(scene: fn()) { scenarios.run(main, autostart: false, files: [], scene) }
 
@@ -290,5 +291,12 @@ test "an option with no value may be given twice" with scenarios {
     (once, again) = each(("-k", "--key"), ("-t KE -w --hint", "--words --hint"))
     result = run_command("11 -l easy {once} {again}")
     expect result.exit_code == 0 and result == run_command("11 -l easy {once}")
+  })
+}
+
+test "a stuck valve is named in the corner of the sheet" with scenarios {
+  set_time_limit(120s)
+  with_tool(() => {
+    expect inspector.corner(run_command("12 --stuck u").stdout) == "Puzzle 12, medium, U stuck"
   })
 }
