@@ -300,3 +300,26 @@ test "a stuck valve is named in the corner of the sheet" with scenarios {
     expect inspector.corner(run_command("12 --stuck u").stdout) == "Puzzle 12, medium, U stuck"
   })
 }
+
+// Returns what a guide would type, given a corner such as "Puzzle 12, medium, U stuck".
+fn arguments_from(corner: Str) -> Text {
+  match corner.replace(",", "").words().list() {
+    ["Puzzle", seed, level] => "{seed} --level {level}"
+    ["Puzzle", seed, level, letter, "stuck"] => "{seed} --level {level} --stuck {letter}"
+    else => panic("a corner that names a puzzle")
+  }
+}
+
+test "the corner of any page leads to the key of that page's own puzzle" with scenarios {
+  set_time_limit(120s)
+  with_tool(() => {
+    made = each("11 -l easy", "11 -l easy -s c", "-3 -l easy -s A", "12 -s U")
+    key = run_command("{made} --key")
+    expect key.exit_code == 0
+    for page in ["", "--key", "--try AB --hint"] {
+      corner = inspector.corner(run_command("{made} {page}").stdout)
+      is_own_key = run_command("{arguments_from(corner)} --key") == key
+      expect (made, corner, is_own_key) == (made, corner, true)
+    }
+  })
+}
