@@ -16,7 +16,8 @@
 5. The picture is the puzzle: pipes that cross without joining can't be taken for pipes that join,
    and a key or a mark colors a pipe wet exactly when water reaches it.
 6. A seed's town never changes at any level, so a key or a mark printed later fits its sheet. That's
-   why pages have no edition number. Every sheet and key also stays exactly as it is.
+   why pages have no edition number. With no valve stuck, every sheet and key also stays exactly as
+   it is.
 7. Every line of a mark is true of the sheet's town, and its map shows the same. Only the one answer
    is ever called the answer.
 8. From any try, following the hints reaches the answer, and never touches a valve twice.
@@ -25,6 +26,7 @@
     changes where the water goes. The rules above hold for the valves that can be closed.
 11. Without `--stuck`, every page and every line stays exactly as it is.
 12. The answer's valves, typed as a try just as the key lists them, are marked as the answer.
+13. A page's corner says all that's needed to make its key: the seed, the level and any stuck valve.
 
 ## Other rules
 - The sheet says how many valves it takes.
@@ -56,6 +58,7 @@
   dry, the hint is to open the alphabetically first closed valve that isn't in the answer.
 - Only commas and plain spaces separate a try's words, so a tab or an accented letter is refused.
   The message names the first character that's wrong, and gives a letter as a capital.
+- The SVG's own title, which a browser shows on its tab, names the puzzle as the corner does.
 - A stuck valve is a ragged, rust-colored disk with a dark letter, which prints as a middle gray.
 - The rules above on the nearest valves, the fence, the buildings and the crossings are about the
   town with no valve stuck. With one stuck, the key's mistakes change only as they must:

@@ -186,11 +186,15 @@ fn expect_true_page(made: Puzzle, marker: Marker, tried: [Point]) {
   inspector.expect_room_for_words(paper)
   inspector.expect_true_flow(drawing, made.level)
 
+  name = "Puzzle {made.seed}, {made.level.name}"
+  corner: List<Text> = match marker.zones.stuck.first() {
+    none => [name]
+    some(valve) => ["{name},", "{marker.letter(valve)} stuck"]
+  }
+
   // Apart from its legend, the page says just this.
   expect paper.labels.filter(label => label.at.1 < 900).map(label => label.words)
-    == ["Shut Off the Leak: Your try", "Puzzle {made.seed}, {made.level.name}"]
-      + marker.lines(tried)
-      + marker.hint(tried)
+    == ["Shut Off the Leak: Your try"] + corner + marker.lines(tried) + marker.hint(tried)
 
   // The map is the sheet's, with the try's valves closed.
   expect drawing.pieces.map(piece => (piece.start, piece.end))

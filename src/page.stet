@@ -69,15 +69,29 @@ pub fn cut_off(town: Town, closed: [Size]) -> List<Text> {
   })
 }
 
+fn corner_line(x: Int, y: Int, text: Str) -> Html {
+  "<text x='{x}' y='{y}' font-size='14' text-anchor='end'>{text}</text>"
+}
+
+// Returns all that a guide needs to make this puzzle again, as plain text and set in the corner.
+fn name_and_corner(puzzle: Puzzle) -> (Text, Html) {
+  usual = "Puzzle {puzzle.seed}, {puzzle.level.name}"
+  valve = puzzle.stuck else return (usual, corner_line(780, 52, usual))
+  stuck = "{map.letter(puzzle.town, valve)} stuck"
+
+  // The longest seed leaves no room beside the key's title, so even the comma hangs in the margin.
+  ("{usual}, {stuck}", "{corner_line(784, 34, "{usual},")}\n{corner_line(780, 52, stuck)}")
+}
+
 pub fn document(puzzle: Puzzle, title: Str, body: Html, style: Type = :title) -> Text {
-  name = "Puzzle {puzzle.seed}, {puzzle.level.name}"
+  (name, corner) = name_and_corner(puzzle)
   svg: Html = """
     <svg xmlns='http://www.w3.org/2000/svg' width='190mm' height='254mm' viewBox='0 0 800 1070'
      font-family='Helvetica, Arial, sans-serif' fill='{art.ink}'>
     <title>{title}: {name}</title>
     <rect width='800' height='1070' fill='#fff'/>
     {lines(20, 52, style, [title])}
-    <text x='780' y='52' font-size='14' text-anchor='end'>{name}</text>
+    {corner}
     <path d='M20 68H780' stroke='{art.water}' stroke-width='4'/>
     {body}
     </svg>
