@@ -222,6 +222,10 @@ test "a letter that can't be stuck exits with 2, says why, and prints and saves 
       ("11 -l easy -s M", "M: with that valve stuck, no set of valves works"),
       ("11 -l easy -s B --key", "B: with that valve stuck, there's more than one answer"),
       ("2 -l easy -s G -t A -w", "G: with that valve stuck, the nearest valves are the answer"),
+      (
+        "5000 --level easy --stuck G",
+        "G: with that valve stuck, the nearest valves are the answer",
+      ),
       ("11 -l easy -s C -t Q", "no valve Q"),
     )
     for out in ["", "-o page.svg"] {
