@@ -21,6 +21,13 @@ pub type Puzzle {
     stuck.hold(@findings, Network { ..@town.network(), stuck: valve }, valve)
   }
 
+  // Every puzzle has its trap: the answer is never the nearest valves that can be closed.
+  claim review.skips_a_nearer_valve(
+    @town,
+    Network { ..@town.network(), stuck: @stuck },
+    @findings.answer,
+  )
+
 pub fn Puzzle.network(self) -> Network {
   claim result.stuck == @stuck
 
@@ -37,6 +44,7 @@ pub fn Puzzle.with_stuck(self, valve: Size) -> Puzzle {
     succeeds and result.findings.answer == @findings.answer
   }
 
+  proof review.answer_skips_a_nearer_valve(@town, @findings, valve)
   Puzzle { ..self, findings: stuck.findings(@town, @findings, valve), stuck: valve }
 }
 
@@ -55,6 +63,7 @@ pub fn make(seed: Int, level: Level) -> Puzzle {
   for _ in 0..max_layouts {
     laid_out = layout.lay_out(level, edit rng) else continue
     (town, findings) = adjusted(laid_out, level, edit rng) else continue
+    proof review.answer_skips_a_nearer_valve(town, findings, none)
     return Puzzle { seed, level, town, findings }
   }
 

@@ -94,6 +94,31 @@ pub spec fn are_nearest(town: Town, nearest: [Size]) -> Bool {
   }
 }
 
+// Whether some other valve that can be closed is strictly nearer the burst than one of these. Then
+// they aren't the nearest valves, however a tie in distance is broken.
+pub spec fn skips_a_nearer_valve(town: Town, network: Network, set: [Size]) -> Bool {
+  any other: Size {
+    network.can_close(other)
+      and not set.has(other)
+      and any valve in set { squared_reach(town, other) < squared_reach(town, valve) }
+  }
+}
+
+// The usual answer leaves out at least two of the nearest valves, and only one can be stuck.
+pub proof fn answer_skips_a_nearer_valve(town: Town, found: Findings, stuck: Size?) {
+  require found.hold(town.network(), found.answer.size), are_nearest(town, found.nearest)
+  claim skips_a_nearer_valve(town, Network { ..town.network(), stuck }, found.answer)
+
+  in_fence = found.answer.filter(valve => found.fence.has(valve))
+  prove in_fence.size <= found.answer.size - 2
+  excused = if stuck is some(valve) { in_fence + [valve] } else { in_fence }
+  if solver.includes(excused, found.nearest) { pigeonhole(found.nearest, valve => valve, excused) }
+  prove any valve in found.nearest { stuck != valve and not found.answer.has(valve) }
+  prove any valve in found.answer {
+    not found.nearest.has(valve) and is_beyond(town, valve, found.nearest)
+  }
+}
+
 pub type Verdict = good(Findings) | flawed(List<Flaw>)
 
 // A valve is near the burst if it's less than two blocks away. This is that distance, squared.

@@ -43,6 +43,9 @@ pub fn findings(town: Town, usual: Findings, valve: Size) -> Findings {
   spec pipework = Network { ..town.network(), stuck: valve }
   claim if succeeds { hold(result, pipework, valve) }
   claim if not usual.answer.has(valve) { succeeds and result.answer == usual.answer }
+  claim if succeeds and usual.answer.has(valve) {
+    review.skips_a_nearer_valve(town, pipework, result.answer)
+  }
 
   network = Network { ..town.network(), stuck: valve }
   proof works_without(town.network(), valve)
@@ -87,8 +90,7 @@ fn new_answer(town: Town, network: Network) -> List<Size> {
     }
   }
 
-  // Some other valve that can be closed is at least as near the burst as one of the answer's.
-  claim if succeeds { not is_all_nearest(town, network, result) }
+  claim if succeeds { review.skips_a_nearer_valve(town, network, result) }
 
   prove every set: [Size] {
     if is_valve_set(network, set) { set.size <= network.valves().size }

@@ -34,8 +34,9 @@ fn plain_outcome(working: [List<Point>], valves: [Point], burst: Point, stuck: P
   answer = allowed.min_by(set => set.size) else return :refused(:no_answer)
   if allowed.count(set => set.size == answer.size) > 1 { return :refused(:answers_tie) }
 
+  // Of valves that are equally near, a visitor might pick just the answer's.
   ranked = valves.filter(valve => valve != stuck).sorted_by(valve => {
-    ((valve.0 - burst.0).pow(2) + (valve.1 - burst.1).pow(2), answer.has(valve))
+    ((valve.0 - burst.0).pow(2) + (valve.1 - burst.1).pow(2), not answer.has(valve))
   })
 
   is_nearest = ranked[..answer.size].sorted() == answer.sorted()
