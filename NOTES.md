@@ -1,11 +1,7 @@
 # Notes
 
 ## Open questions about the spec
-- **What if the stuck valve is one of the answer's?** The ticket doesn't say. For now the crew
-  manages without it: the town is solved again, and the pages give the new answer, which is larger.
-  The letter is refused where that would break a rule below: if no set works (1 and 2), if the
-  smallest sets tie (3), or if the new answer is just the valves nearest the burst (4). That's about
-  six in ten of an answer's valves. Would the museum sooner have a sheet in the last two cases?
+None.
 
 ## Rules that must always hold
 1. With the answer's valves closed, no open path joins the burst to a reservoir.
@@ -27,6 +23,8 @@
 11. Without `--stuck`, every page and every line stays exactly as it is.
 12. The answer's valves, typed as a try just as the key lists them, are marked as the answer.
 13. A page's corner says all that's needed to make its key: the seed, the level and any stuck valve.
+14. The answer is never the valves nearest the burst that can be closed, however a tie in distance is
+    broken. A stuck valve that would break this, or rules 1 to 3, is refused.
 
 ## Other rules
 - The sheet says how many valves it takes.
@@ -68,8 +66,6 @@
   - If the second mistake needs the stuck valve, the key shows another set, no larger than the
     answer, that dries the burst and a building. If there's none, it shows how the water gets past
     the rest of the usual set, through the stuck valve.
-- With a valve stuck, the answer counts as the nearest valves only if each of its valves is nearer
-  than every other that can be closed. A tie in distance isn't refused.
 - An option that takes a value is refused even if it's given the same one twice. One that takes
   none, such as `--key`, may be repeated.
 - More than five blanks for the answer go in two rows.

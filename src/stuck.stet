@@ -105,24 +105,13 @@ fn new_answer(town: Town, network: Network) -> List<Size> {
   answer
 }
 
-spec fn is_all_nearest(town: Town, network: Network, set: [Size]) -> Bool {
-  every other: Size {
-    if network.can_close(other) and not set.has(other) {
-      every valve in set {
-        review.squared_reach(town, valve) < review.squared_reach(town, other)
-      }
-    }
-  }
-}
-
-// Whether each of these valves is nearer the burst than every other that can be closed.
+// Whether each of these valves is at least as near the burst as every other that can be closed.
 fn is_nearest(town: Town, network: Network, set: [Size]) -> Bool {
-  claim result == is_all_nearest(town, network, set)
+  claim result == not review.skips_a_nearer_valve(town, network, set)
 
   burst = town.burst()
   others = network.valves().filter(other => network.can_close(other) and not set.has(other))
-  others.all(other => set.all(valve => {
-    review.squared_distance(town.mains[valve], burst)
-      < review.squared_distance(town.mains[other], burst)
-  }))
+  own = set.map(valve => review.squared_distance(town.mains[valve], burst))
+  theirs = others.map(other => review.squared_distance(town.mains[other], burst))
+  own.all(distance => theirs.all(other => distance <= other))
 }
