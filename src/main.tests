@@ -327,3 +327,24 @@ test "the corner of any page leads to the key of that page's own puzzle" with sc
     }
   })
 }
+
+test "--hint leaves out the valves that could be opened again" with scenarios {
+  set_time_limit(120s)
+  with_tool(() => {
+    expect_lines("1 --try FHKLNP --hint --words", [
+      "You closed F, H, K, L, N and P.",
+      "The burst runs dry.",
+      "Every named building has water.",
+      "That works, but 4 valves are enough.",
+      "Hint: open K.",
+    ])
+
+    expect_lines("12 --try GLMUAB --hint --words", [
+      "You closed A, B, G, L, M and U.",
+      "The burst runs dry.",
+      "Every named building has water.",
+      "That works, but 4 valves are enough.",
+      "Hint: open A.",
+    ])
+  })
+}
