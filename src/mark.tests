@@ -334,3 +334,29 @@ test "the longest first line fits the paper, whichever valve is stuck" {
     expect 20.0 + font.width(line, F64(page.Type.body.size), false) <= 780.0
   }
 }
+
+// Returns the valves that a mark's lines suggest opening, or closing.
+fn advised(made: Puzzle, said: [Text], verb: Str) -> List<Size> {
+  letters = said.flat_map(line => {
+    rest = line.cut_text(" {verb} ").1 else ""
+    rest.bytes.filter(byte => byte is 'A'..='Z')
+  })
+
+  marking.read_try(made.town, letters.utf8_lossy())
+}
+
+test "a visitor who does all that a mark with a hint suggests never has to undo any of it" {
+  set_time_limit(120s)
+  made = puzzle.make(each(0..4), each(Level.easy, Level.medium))
+  (answer, fence) = (made.findings.answer, made.findings.fence)
+  for extra in made.town.network().valves() {
+    for start in [answer, fence, made.findings.nearest] {
+      tried = Set.of(start + [extra]).keys()
+      said = lines(made, marking.judge(made, tried), true)
+      (opened, closed) = (advised(made, said, "open"), advised(made, said, "close"))
+      is_sound = not opened.any(at => answer.has(at)) and closed.all(at => answer.has(at))
+      expect (said, is_sound) == (said, true)
+      expect (opened + closed).is_empty() == said.has("That is the answer!")
+    }
+  }
+}
