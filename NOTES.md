@@ -16,11 +16,13 @@ None.
    it is.
 7. Every line of a mark is true of the sheet's town, and its map shows the same. Only the one answer
    is ever called the answer.
-8. From any try, following the hints reaches the answer, and never touches a valve twice.
+8. From any try, following the hints reaches the answer, and never touches a valve twice. Nothing
+   else on a mark with a hint names a valve to open or close.
 9. Without `--hint`, nothing on a mark but its lines points to the answer.
 10. Nobody closes a stuck valve: no answer, mistake or hint does, and naming it in a try never
     changes where the water goes. The rules above hold for the valves that can be closed.
-11. Without `--stuck`, every page and every line stays exactly as it is.
+11. Without `--stuck`, every page and every line stays exactly as it is, unless a ticket makes an
+    exception.
 12. The answer's valves, typed as a try just as the key lists them, are marked as the answer.
 13. A page's corner says all that's needed to make its key: the seed, the level and any stuck valve.
 14. The answer is never the valves nearest the burst that can be closed, however a tie in distance is

@@ -39,7 +39,9 @@ fn lines(puzzle: Puzzle, mark: Mark, with_hint: Bool) -> List<Text> {
     :not_yet => said.push("That does not work yet.")
     :too_many(spare) => {
       said.push("That works, but {puzzle.findings.answer.size} valves are enough.")
-      said.push(spare_line(town, spare))
+
+      // A spare valve may be one of the answer's, so naming it could pull against the hint.
+      if spare.is_empty() or not with_hint { said.push(spare_line(town, spare)) }
     }
   }
 

@@ -76,7 +76,7 @@ fn Marker.dry_names(self, closed: [Point]) -> List<Text> {
   names.sorted()
 }
 
-// Returns the lines that need no --hint.
+// Returns the lines of a mark without --hint.
 fn Marker.lines(self, tried: [Point]) -> List<Text> {
   closed = @closed_by(tried)
   var said = List<Text>()
@@ -126,6 +126,10 @@ fn Marker.hint(self, tried: [Point]) -> List<Text> {
   ["Hint: open {@drawing.letters(closed.filter(valve => not @answer.has(valve)))[0]}."]
 }
 
+fn Marker.hinted_lines(self, tried: [Point]) -> List<Text> {
+  @lines(tried).filter(line => not line.starts_with("You could open ")) + @hint(tried)
+}
+
 // No valves, all of them, the answer, and some at random. Half of those are near the answer, since
 // few others work.
 fn Marker.tries(self, count: Size, edit rng: Rng) -> List<List<Point>> {
@@ -154,7 +158,7 @@ test "every line of a mark is what someone who has only the sheet would say" {
     mark = marked(made, marker.drawing.letters(closed))
     expected = marker.lines(closed)
     expect words(made, mark, false) == expected.map(line => "{line}\n").join("")
-    expect lines(made, mark, true) == expected + marker.hint(closed)
+    expect lines(made, mark, true) == marker.hinted_lines(closed)
   }
 }
 
@@ -194,7 +198,7 @@ fn expect_true_page(made: Puzzle, marker: Marker, tried: [Point]) {
 
   // Apart from its legend, the page says just this.
   expect paper.labels.filter(label => label.at.1 < 900).map(label => label.words)
-    == ["Shut Off the Leak: Your try"] + corner + marker.lines(tried) + marker.hint(tried)
+    == ["Shut Off the Leak: Your try"] + corner + marker.hinted_lines(tried)
 
   // The map is the sheet's, with the try's valves closed.
   expect drawing.pieces.map(piece => (piece.start, piece.end))
@@ -249,12 +253,16 @@ test "the longest lines that a mark could have fit the paper, above its map" {
   widest =
     town.network().valves().sorted_by(valve => -font.width(map.letter(town, valve), 1.0, false))
   plain = marking.judge(made, widest)
-  longest = Mark { ..plain, verdict: :too_many(widest) }
-  said = lines(made, longest, true) + [burst_line(town, Mark { ..plain, route: copy widest[..19] })]
+
+  // Spare valves make the widest line, and a hint with none of them makes the most lines.
+  (spare, with_hint, count) = each((widest, false, 5), (List<Size>(), true, 6))
+  longest = Mark { ..plain, verdict: :too_many(spare) }
+  said =
+    lines(made, longest, with_hint) + [burst_line(town, Mark { ..plain, route: copy widest[..19] })]
   expect said.all(line => 20.0 + font.width(line, F64(page.Type.body.size), false) <= 780.0)
 
-  source = svg(made, longest, true)
-  expect lines(made, longest, true).size == 6
+  source = svg(made, longest, with_hint)
+  expect lines(made, longest, with_hint).size == count
   inspector.expect_room_for_words(canvas.paint(source))
   inspector.expect_room_for_maps(source)
 }
@@ -301,9 +309,8 @@ test "whichever valve is stuck, a mark is true, and naming that valve only adds 
       closed = marker.closed_by(tried)
       without = marked(made, marker.drawing.letters(closed))
       naming = marked(made, marker.drawing.letters(closed + marker.zones.stuck))
-      expect lines(made, without, true) == marker.lines(closed) + marker.hint(closed)
-      expect lines(made, naming, true)
-        == marker.lines(closed + marker.zones.stuck) + marker.hint(closed)
+      expect lines(made, without, true) == marker.hinted_lines(closed)
+      expect lines(made, naming, true) == marker.hinted_lines(closed + marker.zones.stuck)
       expect svg(made, naming, true).replace(sentence, "") == svg(made, without, true)
     }
   }

@@ -26,20 +26,21 @@ done <<'PAGES'
 18 hard 924983903 2237824303
 PAGES
 
-# Each row has a seed, a level, a try, and the checksum of its whole mark.
-while read -r seed level letters pinned; do
-  found=$(checksum "$seed" --level "$level" --try "$letters" --hint)
+# Each row has a seed, a level, a try, the checksum of its whole mark, and perhaps --hint.
+while read -r seed level letters pinned hint; do
+  found=$(checksum "$seed" --level "$level" --try "$letters" $hint)
   if [ "$found" != "$pinned" ]; then
     echo "seed $seed has a different $level mark for $letters: $found"
     status=1
   fi
 done <<'MARKS'
-11 easy KE 2016660179
-11 easy , 2057012697
-12 medium GKLN 2748631255
-12 medium GLMU 732223627
-12 medium GLMUAB 998412645
-18 hard NQ 4010034666
+11 easy KE 2016660179 --hint
+11 easy , 2057012697 --hint
+12 medium GKLN 2748631255 --hint
+12 medium GLMU 732223627 --hint
+12 medium GLMUAB 2525511223 --hint
+12 medium GLMUAB 3710951692
+18 hard NQ 4010034666 --hint
 MARKS
 
 exit "$status"
