@@ -277,3 +277,13 @@ test "the key is truthful and fits when a stuck valve makes the answer much larg
   expect made.findings.answer.size >= 8
   expect_true_stuck_key(usual, made, letter)
 }
+
+test "the key says to follow the path where a stuck valve leaves it no arrow" {
+  set_time_limit(120s)
+  (seed, level, letter) =
+    each((28, Level.medium, "M"), (38, Level.easy, "H"), (13, Level.hard, "U"))
+  usual = puzzle.make(seed, level)
+  source = svg(usual.with_stuck(marking.read_try(usual.town, letter)[0]))
+  expect reader.maps(source)[1].arrow_count == 0
+  expect reader.between(source, "a way in: follow the ", ". ") == "path"
+}
