@@ -176,6 +176,10 @@ fn reason(paper: canvas.Canvas, x: Int) -> Text {
 
 fn letter_list(drawing: Drawing, valves: [Point]) -> Text { page.listed(drawing.letters(valves)) }
 
+fn to_follow(drawing: Drawing) -> Text {
+  if drawing.arrow_count > 0 { "arrows" } else { "path" }
+}
+
 fn expect_true_nearest(near: Drawing, words: Str, answer: [Point]) {
   zones = near.zones()
   closed = near.points("closed")
@@ -198,7 +202,7 @@ fn expect_true_nearest(near: Drawing, words: Str, answer: [Point]) {
   expect not near.leak.is_empty()
   expect words
     == "Close {letter_list(near, closed)}, and the water still finds a way in: "
-      + "follow the arrows. {ending}"
+      + "follow the {to_follow(near)}. {ending}"
 }
 
 fn expect_true_shortcut(short: Drawing, words: Str, answer: [Point]) {
@@ -286,4 +290,21 @@ test "the key says to follow the path where a stuck valve leaves it no arrow" {
   source = svg(usual.with_stuck(marking.read_try(usual.town, letter)[0]))
   expect reader.maps(source)[1].arrow_count == 0
   expect reader.between(source, "a way in: follow the ", ". ") == "path"
+}
+
+// About one town in fifty has a key with no arrow, so this takes many towns and checks just that.
+test "whichever valve is stuck, what the key says to follow is on its map" {
+  set_time_limit(120s)
+  usual = puzzle.make(each(20..60), :easy)
+  for valve in usual.town.network().valves() {
+    made = usual.with_stuck(valve) catch _ {
+      expect usual.findings.answer.has(valve)
+      continue
+    }
+
+    source = nearest(made).xml()
+    [near] = reader.maps(source) else panic("a mistake has one map")
+    expect not near.leak.is_empty()
+    expect reader.between(source, "follow the ", ". ") == to_follow(near)
+  }
 }
