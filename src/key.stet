@@ -32,10 +32,11 @@ fn answer(puzzle: Puzzle) -> Html {
 fn nearest(puzzle: Puzzle) -> Html {
   town = puzzle.town
   closed = puzzle.findings.nearest
+  sign = if map.has_arrow(puzzle, closed) { "arrows" } else { "path" }
   (remedy, outcome) = fence_words(puzzle)
   mistake(20, puzzle, closed, "Why not the nearest valves?", [
     "Close {named(town, closed)}, and the water still finds",
-    "a way in: follow the arrows. {remedy}",
+    "a way in: follow the {sign}. {remedy}",
     outcome,
   ])
 }

@@ -227,6 +227,11 @@ pub fn unsolved(puzzle: Puzzle, frame: Frame) -> Html {
   Scene { town: puzzle.town, seed: puzzle.seed, stuck: puzzle.stuck }.draw(frame)
 }
 
+fn flow_scene(puzzle: Puzzle, closed: [Size], route: List<Size>?) -> Scene {
+  flow = puzzle.town.network().flow(closed)
+  Scene { town: puzzle.town, seed: puzzle.seed, stuck: puzzle.stuck, closed, flow, route }
+}
+
 // Shows where the water is once these valves are closed.
 pub fn with_closed(
   puzzle: Puzzle,
@@ -234,8 +239,11 @@ pub fn with_closed(
   frame: Frame,
   route: List<Size>? = none,
 ) -> Html {
-  flow = puzzle.town.network().flow(closed)
-  Scene { town: puzzle.town, seed: puzzle.seed, stuck: puzzle.stuck, closed, flow, route }.draw(
-    frame
-  )
+  flow_scene(puzzle, closed, route).draw(frame)
+}
+
+// Whether the map with these valves closed has any arrow. A leak's path may have no room for one.
+pub fn has_arrow(puzzle: Puzzle, closed: [Size]) -> Bool {
+  (_, arrows) = flow_scene(puzzle, closed, none).leak()
+  not arrows.is_empty()
 }
