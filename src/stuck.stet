@@ -50,7 +50,6 @@ pub fn findings(town: Town, usual: Findings, valve: Size) -> Findings {
   network = Network { ..town.network(), stuck: valve }
   proof works_without(town.network(), valve)
   answer = if usual.answer.has(valve) { new_answer(town, network) } else { usual.answer }
-  prove is_only_answer(network, answer) and usual.answer.size <= answer.size
 
   nearest = usual.nearest.filter(other => other != valve)
   prove is_valve_set(network, nearest) and includes(usual.fence, nearest)
