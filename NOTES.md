@@ -8,7 +8,7 @@ None.
 2. With the answer's valves closed, every marked building still has an open path to a reservoir.
 3. No smaller set of valves works, and no other set of the same size does.
 4. Closing the nearest valves is a mistake, and the key shows a real path by which the water still
-   gets to the burst.
+   gets to the burst. Its words point only to what's on that map.
 5. The picture is the puzzle: pipes that cross without joining can't be taken for pipes that join,
    and a key or a mark colors a pipe wet exactly when water reaches it.
 6. A seed's town never changes at any level, so a key or a mark printed later fits its sheet. That's
