@@ -12,8 +12,7 @@ None.
 5. The picture is the puzzle: pipes that cross without joining can't be taken for pipes that join,
    and a key or a mark colors a pipe wet exactly when water reaches it.
 6. A seed's town never changes at any level, so a key or a mark printed later fits its sheet. That's
-   why pages have no edition number. With no valve stuck, every sheet and key also stays exactly as
-   it is.
+   why pages have no edition number. Every sheet and key also stays exactly as it is.
 7. Every line of a mark is true of the sheet's town, and its map shows the same. Only the one answer
    is ever called the answer.
 8. From any try, following the hints reaches the answer, and never touches a valve twice. Nothing
@@ -21,12 +20,11 @@ None.
 9. Without `--hint`, nothing on a mark but its lines points to the answer.
 10. Nobody closes a stuck valve: no answer, mistake or hint does, and naming it in a try never
     changes where the water goes. The rules above hold for the valves that can be closed.
-11. Without `--stuck`, every page and every line stays exactly as it is, unless a ticket makes an
-    exception.
+11. Without `--stuck`, every page and every line stays exactly as it is.
 12. The answer's valves, typed as a try just as the key lists them, are marked as the answer.
 13. A page's corner says all that's needed to make its key: the seed, the level and any stuck valve.
-14. The answer is never the valves nearest the burst that can be closed, however a tie in distance is
-    broken. A stuck valve that would break this, or rules 1 to 3, is refused.
+14. The answer is never the valves nearest the burst that can be closed, however a tie in distance
+    is broken. A stuck valve that would break this, or rules 1 to 3, is refused.
 
 ## Other rules
 - The sheet says how many valves it takes.
