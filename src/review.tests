@@ -10,7 +10,7 @@ test "a fence valve with no water behind it is a flaw" {
 }
 
 // Sheets that are already printed need their keys. A new weight may move just one town in a
-// hundred, which test/pinned.sh would miss. If this fails, mend the program and not the list.
+// hundred, which test/pinned_towns.sh would miss. If this fails, mend the program and not the list.
 test "the flaws keep the weights that printed sheets were made with" {
   weights = Flaw.all.map(flaw => flaw.weight)
   expect weights == [2000, 100, 100, 100, 100, 100, 100, 100, 20, 20, 6, 3, 3, 2]

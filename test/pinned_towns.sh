@@ -5,7 +5,7 @@ set -eu
 export LC_ALL=C
 
 # Lists what a visitor needs from a sheet's map: where each pipe ends, and where each valve,
-# landmark and burst is, with its letter or name. unchanged.sh pins the pictures too.
+# landmark and burst is, with its letter or name. pinned_pages.sh pins the pictures too.
 town() {
   sed -n "/<svg class='map'/,/<\/svg>/p" | tr -d '\n' |
     awk '{ gsub(/<g transform=|<path class=.pipe./, "\n&"); print }' |
