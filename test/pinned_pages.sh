@@ -1,5 +1,5 @@
 #!/bin/sh
-# With no valve stuck, every sheet, key and mark has to stay exactly as it is.
+# Pins whole sheets, keys and marks, byte for byte, so that none changes by accident.
 # If this fails, mend the program and not the tables below.
 set -eu
 
@@ -42,5 +42,24 @@ done <<'MARKS'
 12 medium GLMUAB 3710951692
 18 hard NQ 4010034666 --hint
 MARKS
+
+# Each row has a seed, a level, a stuck valve, and the checksums of its sheet, its key and a mark.
+# There's a row for each wording that a key can have, and the rest of the row says which.
+while read -r seed level letter sheet key mark wording; do
+  set -- "$seed" --level "$level" --stuck "$letter"
+  found="$(checksum "$@") $(checksum "$@" --key) $(checksum "$@" --try "AB$letter" --hint)"
+  if [ "$found" != "$sheet $key $mark" ]; then
+    echo "$* ($wording) has a different sheet, key or mark: $found"
+    status=1
+  fi
+done <<'STUCK'
+-10 easy B 3409326700 2843435841 2844295757 the fence takes too many valves
+-10 easy H 1718501850 2302358282 988745064 the water has to be stopped farther out
+-3 easy D 796047689 1056043710 1252169488 the fence is the answer
+38 easy H 1592330867 3713825307 887361546 follow the path
+-10 easy C 4111492173 120083332 4023794002 why mind the stuck valve
+16 easy D 1911425248 3095267362 1960626970 the same, and the fence is the answer
+1 hard U 274950979 2535063524 3736532033 the shortcut's letters take a whole line
+STUCK
 
 exit "$status"
