@@ -3,6 +3,7 @@ import random { Rng }
 import ./changes
 import ./layout
 import ./level { Level }
+import ./nearness
 import ./network { Network }
 import ./review { Findings }
 import ./stuck
@@ -16,13 +17,13 @@ pub type Puzzle {
   pub readonly stuck: Size? = none,  // A valve that's rusted open.
 }
   claim if @stuck is none { @findings.hold(@town.network(), @level.answer_size()) }
-  claim if @stuck is none { review.are_nearest(@town, @findings.nearest) }
+  claim if @stuck is none { nearness.are_nearest(@town, @findings.nearest) }
   claim if @stuck is some(valve) {
     stuck.hold(@findings, Network { ..@town.network(), stuck: valve }, valve)
   }
 
   // Every puzzle has its trap: the answer is never the nearest valves that can be closed.
-  claim review.skips_a_nearer_valve(
+  claim nearness.skips_a_nearer_valve(
     @town,
     Network { ..@town.network(), stuck: @stuck },
     @findings.answer,
@@ -73,7 +74,7 @@ pub fn make(seed: Int, level: Level) -> Puzzle {
 // Makes one small change at a time, and keeps each that doesn't make the town worse.
 fn adjusted(take town: Town, level: Level, edit rng: Rng) -> (Town, Findings)? {
   claim if result is some((made, findings)) { findings.hold(made.network(), level.answer_size()) }
-  claim if result is some((made, findings)) { review.are_nearest(made, findings.nearest) }
+  claim if result is some((made, findings)) { nearness.are_nearest(made, findings.nearest) }
 
   for _ in 0..level.valves() { town = try changes.add_valve(town, edit rng) }
 

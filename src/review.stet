@@ -1,10 +1,10 @@
-// Judges whether a town makes a good puzzle. Distances are in half blocks, since valves are halfway
-// along their mains.
+// Judges whether a town makes a good puzzle.
 import ./fences
 import ./level { Level }
+import ./nearness { are_nearest, is_beyond, squared_distance, squared_reach }
 import ./network { Network }
 import ./solver
-import ./town { Main, Spot, Town }
+import ./town { Spot, Town }
 
 // What's wrong with a town. The weights guide the adjusting, so the faults that are judged first
 // outweigh all that's judged after them.
@@ -57,57 +57,10 @@ pub spec fn is_shortcut(network: Network, set: [Size]) -> Bool {
     and any building in network.buildings { not network.is_supplied(set, building) }
 }
 
-// Where a valve is, measured from the burst.
-spec fn east(town: Town, valve: Size) -> Int {
-  main = town.mains.get(valve) else return 0
-  main.from.column + main.to.column - 2 * town.burst().column
-}
-
-spec fn south(town: Town, valve: Size) -> Int {
-  main = town.mains.get(valve) else return 0
-  main.from.row + main.to.row - 2 * town.burst().row
-}
-
-pub spec fn squared_reach(town: Town, valve: Size) -> Int {
-  east(town, valve) * east(town, valve) + south(town, valve) * south(town, valve)
-}
-
-// Whether these valves are less than two blocks from the burst, and on all four sides of it.
-spec fn surround_burst(town: Town, nearest: [Size]) -> Bool {
-  (every valve in nearest { squared_reach(town, valve) < 4 * 4 })
-    and (any valve in nearest { east(town, valve) < 0 })
-    and (any valve in nearest { east(town, valve) > 0 })
-    and (any valve in nearest { south(town, valve) < 0 })
-    and (any valve in nearest { south(town, valve) > 0 })
-}
-
-// Whether the other valve is at least a quarter as far again from the burst as any of these.
-spec fn is_beyond(town: Town, other: Size, nearest: [Size]) -> Bool {
-  every valve in nearest {
-    5 * 5 * squared_reach(town, valve) <= 4 * 4 * squared_reach(town, other)
-  }
-}
-
-pub spec fn are_nearest(town: Town, nearest: [Size]) -> Bool {
-  surround_burst(town, nearest) and every other, main in town.mains {
-    if main.has_valve and not nearest.has(other) { is_beyond(town, other, nearest) }
-  }
-}
-
-// Whether some other valve that can be closed is strictly nearer the burst than one of these. Then
-// they aren't the nearest valves, however a tie in distance is broken.
-pub spec fn skips_a_nearer_valve(town: Town, network: Network, set: [Size]) -> Bool {
-  any other: Size {
-    network.can_close(other)
-      and not set.has(other)
-      and any valve in set { squared_reach(town, other) < squared_reach(town, valve) }
-  }
-}
-
 // The usual answer leaves out at least two of the nearest valves, and only one can be stuck.
 pub proof fn answer_skips_a_nearer_valve(town: Town, found: Findings, stuck: Size?) {
   require found.hold(town.network(), found.answer.size), are_nearest(town, found.nearest)
-  claim skips_a_nearer_valve(town, Network { ..town.network(), stuck }, found.answer)
+  claim nearness.skips_a_nearer_valve(town, Network { ..town.network(), stuck }, found.answer)
 
   in_fence = found.answer.filter(valve => found.fence.has(valve))
   prove in_fence.size <= found.answer.size - 2
@@ -119,12 +72,12 @@ pub proof fn answer_skips_a_nearer_valve(town: Town, found: Findings, stuck: Siz
   }
 }
 
-pub type Verdict = good(Findings) | flawed(List<Flaw>)
+pub type Assessment = good(Findings) | flawed(List<Flaw>)
 
 // A valve is near the burst if it's less than two blocks away. This is that distance, squared.
 const near_limit = 16
 
-pub fn review(town: Town, level: Level) -> Verdict {
+pub fn review(town: Town, level: Level) -> Assessment {
   claim if result is :good(findings) { findings.hold(town.network(), level.answer_size()) }
   claim if result is :good(findings) { are_nearest(town, findings.nearest) }
 
@@ -156,7 +109,7 @@ pub fn review(town: Town, level: Level) -> Verdict {
 }
 
 // This is the costly half of a review, so it's only for towns that pass the other.
-fn review_answer(town: Town, network: Network, nearest: [Size], fence: [Size]) -> Verdict {
+fn review_answer(town: Town, network: Network, nearest: [Size], fence: [Size]) -> Assessment {
   proved require solver.is_valve_set(network, nearest), solver.is_valve_set(network, fence)
   proved require solver.includes(fence, nearest), 1 <= fence.size - nearest.size <= 2
   proved require every set: [Size] {
@@ -223,12 +176,12 @@ fn fence_flaws(network: Network, fence: [Size], nearest: [Size]) -> List<Flaw> {
 // The nearest valves should stand out at a glance, and seem to surround the burst.
 fn looks_flaws(town: Town, burst: Spot, nearest: [Size], runner_up: Size) -> List<Flaw> {
   proved require burst == town.burst()
-  claim if result.is_empty() { surround_burst(town, nearest) }
+  claim if result.is_empty() { nearness.surround_burst(town, nearest) }
   claim if result.is_empty() { is_beyond(town, runner_up, nearest) }
 
   distances = nearest.map(valve => squared_distance(town.mains[valve], burst))
   next_distance = squared_distance(town.mains[runner_up], burst)
-  offsets = nearest.map(valve => offset(town.mains[valve], burst))
+  offsets = nearest.map(valve => nearness.offset(town.mains[valve], burst))
   sides = [
     offsets.any(((x, _)) => x < 0),
     offsets.any(((x, _)) => x > 0),
@@ -259,14 +212,4 @@ fn has_split_crossing(town: Town, network: Network, answer: [Size]) -> Bool {
   town.spots_with(site => site is :crossing).any(spot => {
     flow.is_wet(town.place(spot)) != flow.is_wet(town.hop_place(spot))
   })
-}
-
-// Returns how far east and south of a spot the middle of a main is.
-fn offset(main: Main, spot: Spot) -> (Int, Int) {
-  (main.from.column + main.to.column - 2 * spot.column, main.from.row + main.to.row - 2 * spot.row)
-}
-
-pub fn squared_distance(main: Main, spot: Spot) -> Int {
-  (x, y) = offset(main, spot)
-  x * x + y * y
 }

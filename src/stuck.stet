@@ -1,5 +1,6 @@
 // What becomes of a town's answer and its mistakes when one valve is stuck open.
 import ./map
+import ./nearness
 import ./network { Network }
 import ./review { Findings }
 import ./solver { includes, is_only_answer, is_valve_set, works }
@@ -44,7 +45,7 @@ pub fn findings(town: Town, usual: Findings, valve: Size) -> Findings {
   claim if succeeds { hold(result, pipework, valve) }
   claim if not usual.answer.has(valve) { succeeds and result.answer == usual.answer }
   claim if succeeds and usual.answer.has(valve) {
-    review.skips_a_nearer_valve(town, pipework, result.answer)
+    nearness.skips_a_nearer_valve(town, pipework, result.answer)
   }
 
   network = Network { ..town.network(), stuck: valve }
@@ -89,7 +90,7 @@ fn new_answer(town: Town, network: Network) -> List<Size> {
     }
   }
 
-  claim if succeeds { review.skips_a_nearer_valve(town, network, result) }
+  claim if succeeds { nearness.skips_a_nearer_valve(town, network, result) }
 
   prove every set: [Size] {
     if is_valve_set(network, set) { set.size <= network.valves().size }
@@ -100,17 +101,6 @@ fn new_answer(town: Town, network: Network) -> List<Size> {
   answers = solver.smallest_sets(network, network.valves().size)
   answer = answers.first() else fail Refusal.no_answer
   if answers.size > 1 { fail Refusal.answers_tie }
-  if is_nearest(town, network, answer) { fail Refusal.answer_is_nearest }
+  if nearness.could_be_nearest(town, network, answer) { fail Refusal.answer_is_nearest }
   answer
-}
-
-// Whether each of these valves is at least as near the burst as every other that can be closed.
-fn is_nearest(town: Town, network: Network, set: [Size]) -> Bool {
-  claim result == not review.skips_a_nearer_valve(town, network, set)
-
-  burst = town.burst()
-  others = network.valves().filter(other => network.can_close(other) and not set.has(other))
-  own = set.map(valve => review.squared_distance(town.mains[valve], burst))
-  theirs = others.map(other => review.squared_distance(town.mains[other], burst))
-  own.all(distance => theirs.all(other => distance <= other))
 }
