@@ -19,20 +19,16 @@ pub type Puzzle {
   claim if @stuck is none { @findings.hold(@town.network(), @level.answer_size()) }
   claim if @stuck is none { nearness.are_nearest(@town, @findings.nearest) }
   claim if @stuck is some(valve) {
-    stuck.hold(@findings, Network { ..@town.network(), stuck: valve }, valve)
+    stuck.hold(@findings, @town.network_with(stuck: valve), valve)
   }
 
   // Every puzzle has its trap: the answer is never the nearest valves that can be closed.
-  claim nearness.skips_a_nearer_valve(
-    @town,
-    Network { ..@town.network(), stuck: @stuck },
-    @findings.answer,
-  )
+  claim nearness.skips_a_nearer_valve(@town, @town.network_with(@stuck), @findings.answer)
 
 pub fn Puzzle.network(self) -> Network {
   claim result.stuck == @stuck
 
-  Network { ..@town.network(), stuck: @stuck }
+  @town.network_with(@stuck)
 }
 
 // Returns the puzzle that the same town makes when this valve can't be closed.

@@ -60,7 +60,7 @@ pub spec fn is_shortcut(network: Network, set: [Size]) -> Bool {
 // The usual answer leaves out at least two of the nearest valves, and only one can be stuck.
 pub proof fn answer_skips_a_nearer_valve(town: Town, found: Findings, stuck: Size?) {
   require found.hold(town.network(), found.answer.size), are_nearest(town, found.nearest)
-  claim nearness.skips_a_nearer_valve(town, Network { ..town.network(), stuck }, found.answer)
+  claim nearness.skips_a_nearer_valve(town, town.network_with(stuck), found.answer)
 
   in_fence = found.answer.filter(valve => found.fence.has(valve))
   prove in_fence.size <= found.answer.size - 2

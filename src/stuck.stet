@@ -41,14 +41,14 @@ pub spec fn hold(found: Findings, network: Network, valve: Size) -> Bool {
 pub fn findings(town: Town, usual: Findings, valve: Size) -> Findings {
   proved require usual.hold(town.network(), usual.answer.size)
 
-  spec pipework = Network { ..town.network(), stuck: valve }
+  spec pipework = town.network_with(stuck: valve)
   claim if succeeds { hold(result, pipework, valve) }
   claim if not usual.answer.has(valve) { succeeds and result.answer == usual.answer }
   claim if succeeds and usual.answer.has(valve) {
     nearness.skips_a_nearer_valve(town, pipework, result.answer)
   }
 
-  network = Network { ..town.network(), stuck: valve }
+  network = town.network_with(stuck: valve)
   proof works_without(town.network(), valve)
   answer = if usual.answer.has(valve) { new_answer(town, network) } else { usual.answer }
 

@@ -159,3 +159,6 @@ pub fn Town.network(self) -> Network {
     burst: @place(@burst()),
   }
 }
+
+// Returns the network in which this valve, if any, is stuck open.
+pub fn Town.network_with(self, stuck: Size?) -> Network { Network { ..@network(), stuck } }
