@@ -1,11 +1,12 @@
 // Makes a puzzle from a seed, by adjusting a town until it has no flaws.
 import random { Rng }
 import ./changes
+import ./findings { Findings, answer_skips_a_nearer_valve }
 import ./layout
 import ./level { Level }
 import ./nearness
 import ./network { Network }
-import ./review { Findings }
+import ./review
 import ./stuck
 import ./town { Town }
 
@@ -41,7 +42,7 @@ pub fn Puzzle.with_stuck(self, valve: Size) -> Puzzle {
     succeeds and result.findings.answer == @findings.answer
   }
 
-  proof review.answer_skips_a_nearer_valve(@town, @findings, valve)
+  proof answer_skips_a_nearer_valve(@town, @findings, valve)
   Puzzle { ..self, findings: stuck.findings(@town, @findings, valve), stuck: valve }
 }
 
@@ -60,7 +61,7 @@ pub fn make(seed: Int, level: Level) -> Puzzle {
   for _ in 0..max_layouts {
     laid_out = layout.lay_out(level, edit rng) else continue
     (town, findings) = adjusted(laid_out, level, edit rng) else continue
-    proof review.answer_skips_a_nearer_valve(town, findings, none)
+    proof answer_skips_a_nearer_valve(town, findings, none)
     return Puzzle { seed, level, town, findings }
   }
 

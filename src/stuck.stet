@@ -1,8 +1,8 @@
 // What becomes of a town's answer and its mistakes when one valve is stuck open.
+import ./findings { Findings, find_shortcut, is_shortcut }
 import ./map
 import ./nearness
 import ./network { Network }
-import ./review { Findings }
 import ./solver { includes, is_only_answer, is_valve_set, works }
 import ./town { Town }
 
@@ -32,7 +32,7 @@ pub spec fn hold(found: Findings, network: Network, valve: Size) -> Bool {
     and includes(found.fence, found.nearest)
     and (found.fence.has(valve)
       or (is_valve_set(network, found.fence) and works(network, found.fence)))
-    and (found.shortcut.has(valve) or review.is_shortcut(network, found.shortcut))
+    and (found.shortcut.has(valve) or is_shortcut(network, found.shortcut))
     and found.shortcut.size <= found.answer.size
 }
 
@@ -57,12 +57,12 @@ pub fn findings(town: Town, usual: Findings, valve: Size) -> Findings {
   proof less_closed_is_wetter(network, nearest, usual.nearest)
 
   shortcut = if usual.shortcut.has(valve) {
-    review.find_shortcut(network, answer.size) else usual.shortcut
+    find_shortcut(network, answer.size) else usual.shortcut
   } else {
     usual.shortcut
   }
 
-  prove shortcut.has(valve) or review.is_shortcut(network, shortcut)
+  prove shortcut.has(valve) or is_shortcut(network, shortcut)
   Findings { answer, nearest, fence: usual.fence, shortcut }
 }
 
