@@ -3,6 +3,7 @@ import markup
 import ./map { Frame }
 import ./page { named }
 import ./puzzle { Puzzle }
+import ./town { Town }
 
 pub fn svg(puzzle: Puzzle) -> Text {
   page.document(
@@ -44,31 +45,32 @@ fn nearest(puzzle: Puzzle) -> Html {
 // Returns two lines on what would come of closing the rest of the fence.
 fn fence_words(puzzle: Puzzle) -> (Text, Text) {
   (town, found) = (puzzle.town, puzzle.findings)
-  if puzzle.stuck is some(stuck) and found.fence.has(stuck) {
-    return ("{named(town, [stuck])} is stuck open,", "so the water has to be stopped farther out.")
-  }
-
   missed = found.fence.filter(valve => not found.nearest.has(valve))
-  outcome = if found.fence.size == found.answer.size {
-    "would stop it, and that is the answer."
-  } else {
-    "would stop it, but that makes {found.fence.size} valves, not {found.answer.size}."
+  match found.fence_outcome {
+    :too_many => (
+      "Closing {named(town, missed)} too",
+      "would stop it, but that makes {found.fence.size} valves, not {found.answer.size}.",
+    )
+    :the_answer => ("Closing {named(town, missed)} too", "would stop it, and that is the answer.")
+    :lacks(stuck) =>
+      ("{named(town, [stuck])} is stuck open,", "so the water has to be stopped farther out.")
   }
-
-  ("Closing {named(town, missed)} too", outcome)
 }
 
 fn shortcut(puzzle: Puzzle) -> Html {
   town = puzzle.town
   closed = puzzle.findings.shortcut
-  if puzzle.stuck is some(stuck) and closed.has(stuck) {
-    rest = closed.filter(valve => valve != stuck)
-    return mistake(408, puzzle, rest, "Why mind the stuck valve?", [
-      "Close {named(town, rest)}, and the water still finds",
+  match puzzle.findings.shortcut_outcome {
+    :dries_a_building =>
+      mistake(408, puzzle, closed, "Why mind the buildings?", cut_off_words(town, closed))
+    :lacks(stuck) => mistake(408, puzzle, closed, "Why mind the stuck valve?", [
+      "Close {named(town, closed)}, and the water still finds",
       "a way in, because {named(town, [stuck])} is stuck open.",
     ])
   }
+}
 
+fn cut_off_words(town: Town, closed: [Size]) -> List<Text> {
   // Only a stuck valve calls for more than five letters, which need a line to themselves.
   (first, second) = if closed.size <= 5 {
     ("Close {named(town, closed)}, and the burst runs dry.", "But that also cuts off the water to")
@@ -76,8 +78,7 @@ fn shortcut(puzzle: Puzzle) -> Html {
     ("Close {named(town, closed)},", "and the burst runs dry. But that also cuts off")
   }
 
-  last = "the {page.listed(page.cut_off(town, closed))}."
-  mistake(408, puzzle, closed, "Why mind the buildings?", [first, second, last])
+  [first, second, "the {page.listed(page.cut_off(town, closed))}."]
 }
 
 fn mistake(x: Int, puzzle: Puzzle, closed: [Size], title: Str, reason: [Text]) -> Html {

@@ -17,11 +17,11 @@ pub type Puzzle {
   pub readonly findings: Findings,
   pub readonly stuck: Size? = none,  // A valve that's rusted open.
 }
-  claim if @stuck is none { @findings.hold(@town.network(), @level.answer_size()) }
-  claim if @stuck is none { nearness.are_nearest(@town, @findings.nearest) }
-  claim if @stuck is some(valve) {
-    stuck.hold(@findings, @town.network_with(stuck: valve), valve)
+  claim @findings.are_true(@town.network_with(@stuck))
+  claim if @stuck is none {
+    @findings.make_a_good_puzzle(@town.network(), @level.answer_size())
   }
+  claim if @stuck is none { nearness.are_nearest(@town, @findings.nearest) }
 
   // Every puzzle has its trap: the answer is never the nearest valves that can be closed.
   claim nearness.skips_a_nearer_valve(@town, @town.network_with(@stuck), @findings.answer)
@@ -70,7 +70,10 @@ pub fn make(seed: Int, level: Level) -> Puzzle {
 
 // Makes one small change at a time, and keeps each that doesn't make the town worse.
 fn adjusted(take town: Town, level: Level, edit rng: Rng) -> (Town, Findings)? {
-  claim if result is some((made, findings)) { findings.hold(made.network(), level.answer_size()) }
+  claim if result is some((made, findings)) {
+    findings.make_a_good_puzzle(made.network(), level.answer_size())
+  }
+
   claim if result is some((made, findings)) { nearness.are_nearest(made, findings.nearest) }
 
   for _ in 0..level.valves() { town = try changes.add_valve(town, edit rng) }

@@ -11,7 +11,7 @@ test "a puzzle's answer works, and each of its mistakes fails as the key will sa
   set_time_limit(120s)
   level = each(Level.all)
   puzzle = make(each(1, 2), level)
-  Findings { answer, nearest, fence, shortcut } = puzzle.findings
+  Findings { answer, nearest, fence, shortcut, .. } = puzzle.findings
   town = puzzle.town
 
   expect layout.is_sound(town)

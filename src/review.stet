@@ -32,7 +32,10 @@ pub type Assessment = good(Findings) | flawed(List<Flaw>)
 const near_limit = 16
 
 pub fn review(town: Town, level: Level) -> Assessment {
-  claim if result is :good(findings) { findings.hold(town.network(), level.answer_size()) }
+  claim if result is :good(findings) {
+    findings.make_a_good_puzzle(town.network(), level.answer_size())
+  }
+
   claim if result is :good(findings) { are_nearest(town, findings.nearest) }
 
   network = town.network()
@@ -70,7 +73,7 @@ fn review_answer(town: Town, network: Network, nearest: [Size], fence: [Size]) -
     if solver.works(network, set) { solver.works(network, fence) }
   }
 
-  claim if result is :good(findings) { findings.hold(network, nearest.size) }
+  claim if result is :good(findings) { findings.make_a_good_puzzle(network, nearest.size) }
   claim if result is :good(findings) { findings.nearest == nearest }
 
   if not network.flow(nearest).is_wet(network.burst) { return :flawed([:nearest_stop_the_leak]) }
@@ -86,11 +89,16 @@ fn review_answer(town: Town, network: Network, nearest: [Size], fence: [Size]) -
   if not has_split_crossing(town, network, answer) { flaws.push(:crossings_dont_matter) }
 
   shortcut = find_shortcut(network, size) else return :flawed(flaws + [Flaw.buildings_dont_matter])
-  if flaws.is_empty() {
-    :good(Findings { answer, nearest, fence, shortcut })
-  } else {
-    :flawed(flaws)
-  }
+  if not flaws.is_empty() { return :flawed(flaws) }
+
+  :good(Findings {
+    answer,
+    nearest,
+    fence,
+    fence_outcome: :too_many,
+    shortcut,
+    shortcut_outcome: :dries_a_building,
+  })
 }
 
 // The nearest valves should all but work: each stops some water, and one or two more would do it.

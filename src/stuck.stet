@@ -1,5 +1,5 @@
 // What becomes of a town's answer and its mistakes when one valve is stuck open.
-import ./findings { Findings, find_shortcut, is_shortcut }
+import ./findings { FenceOutcome, Findings, ShortcutOutcome, find_shortcut }
 import ./map
 import ./nearness
 import ./network { Network }
@@ -23,47 +23,60 @@ pub fn read(town: Town, typed: Str) -> Size {
     else fail Refusal.no_such_valve
 }
 
-// What the pages say of a network's findings, when `valve` is its stuck one.
-pub spec fn hold(found: Findings, network: Network, valve: Size) -> Bool {
-  is_only_answer(network, found.answer)
-    and is_valve_set(network, found.answer)
-    and is_valve_set(network, found.nearest)
-    and network.is_supplied(found.nearest, network.burst)
-    and includes(found.fence, found.nearest)
-    and (found.fence.has(valve)
-      or (is_valve_set(network, found.fence) and works(network, found.fence)))
-    and (found.shortcut.has(valve) or is_shortcut(network, found.shortcut))
-    and found.shortcut.size <= found.answer.size
-}
-
-// Returns the findings for a town whose `valve` is stuck, given those for when none is. The fence
-// and the shortcut may still have that valve, and then the key says what goes wrong with them.
+// Returns the findings for a town whose `valve` is stuck, given those for when none is.
 pub fn findings(town: Town, usual: Findings, valve: Size) -> Findings {
-  proved require usual.hold(town.network(), usual.answer.size)
+  proved require usual.are_true(town.network())
 
   spec pipework = town.network_with(stuck: valve)
-  claim if succeeds { hold(result, pipework, valve) }
+  claim if succeeds { result.are_true(pipework) }
   claim if not usual.answer.has(valve) { succeeds and result.answer == usual.answer }
   claim if succeeds and usual.answer.has(valve) {
     nearness.skips_a_nearer_valve(town, pipework, result.answer)
   }
 
+  // A set is only said to lack the stuck valve if it had it.
+  claim if succeeds {
+    (result.fence_outcome is :lacks(_)) == usual.fence.has(valve)
+  }
+
+  claim if succeeds and result.shortcut_outcome is :lacks(_) { usual.shortcut.has(valve) }
+
   network = town.network_with(stuck: valve)
   proof works_without(town.network(), valve)
   answer = if usual.answer.has(valve) { new_answer(town, network) } else { usual.answer }
 
-  nearest = usual.nearest.filter(other => other != valve)
-  prove is_valve_set(network, nearest) and includes(usual.fence, nearest)
+  nearest = without(usual.nearest, valve)
   proof less_closed_is_wetter(network, nearest, usual.nearest)
 
-  shortcut = if usual.shortcut.has(valve) {
-    find_shortcut(network, answer.size) else usual.shortcut
+  (fence, fence_outcome) = if usual.fence.has(valve) {
+    (without(usual.fence, valve), FenceOutcome.lacks(valve))
+  } else if usual.fence.size == answer.size {
+    (usual.fence, FenceOutcome.the_answer)  // It still works, and no other set of that size does.
   } else {
-    usual.shortcut
+    (usual.fence, FenceOutcome.too_many)
   }
 
-  prove shortcut.has(valve) or is_shortcut(network, shortcut)
-  Findings { answer, nearest, fence: usual.fence, shortcut }
+  prove is_valve_set(network, nearest) and includes(fence, nearest)
+  prove fence_outcome.is_true_of(fence, network, answer)
+
+  (shortcut, shortcut_outcome) = if not usual.shortcut.has(valve) {
+    (usual.shortcut, ShortcutOutcome.dries_a_building)
+  } else if find_shortcut(network, answer.size) is some(other) {
+    (other, ShortcutOutcome.dries_a_building)
+  } else {
+    (without(usual.shortcut, valve), ShortcutOutcome.lacks(valve))
+  }
+
+  prove shortcut_outcome.is_true_of(shortcut, network, answer)
+  Findings { answer, nearest, fence, fence_outcome, shortcut, shortcut_outcome }
+}
+
+fn without(set: [Size], valve: Size) -> List<Size> {
+  claim every other: Size { result.has(other) == (set.has(other) and other != valve) }
+  claim if set.all_distinct(other => other) { result.all_distinct(other => other) }
+  claim if set.has(valve) { result.size < set.size }
+
+  set.filter(other => other != valve)
 }
 
 proof fn less_closed_is_wetter(network: Network, part: [Size], set: [Size]) {
