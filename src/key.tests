@@ -1,13 +1,14 @@
 // These tests judge the two pages by what's drawn and written on them, and nothing else.
+import ./art
 import ./canvas
 import ./inspector
+import ./lettering
 import ./level { Level }
 import ./looks
 import ./marking
 import ./puzzle { Puzzle }
 import ./reader { Drawing, Point, Zones }
 import ./sheet
-import ./art
 
 // The letters in a sentence such as "close A, B and C".
 fn letters_in(sentence: Str) -> List<Text> {
@@ -70,7 +71,7 @@ fn shapes(drawing: Drawing) -> List<(Point, Point)> {
 // The answer is marked as the answer, when it's typed just as the key lists it.
 fn expect_answer_can_be_typed(made: Puzzle, key_svg: Str) {
   typed = reader.between(key_svg, "The answer: close ", "<")
-  expect marking.judge(made, marking.read_try(made.town, typed)).verdict == :the_answer
+  expect marking.judge(made, lettering.read_try(made.town, typed)).verdict == :the_answer
 }
 
 test "solving the sheet by trying every set gives the key's answer, and the key is truthful" {
@@ -159,7 +160,7 @@ test "the first mistake's words stop short of the second's, in a wide font too" 
 test "the legend explains a stuck valve, and everything still has room" {
   set_time_limit(120s)
   made = puzzle.make(11, :easy)
-  source = svg(made.with_stuck(marking.read_try(made.town, "C")[0]))
+  source = svg(made.with_stuck(lettering.read_try(made.town, "C")[0]))
   paper = canvas.paint(source)
   inspector.expect_true_legend(paper)
   inspector.expect_stuck_in_legend(paper)
@@ -269,7 +270,7 @@ test "whichever valve is stuck, the key has the sheet's only answer, and is trut
       continue
     }
 
-    expect_true_stuck_key(usual, made, map.letter(usual.town, valve))
+    expect_true_stuck_key(usual, made, lettering.letter(usual.town, valve))
   }
 }
 
@@ -277,7 +278,7 @@ test "the key is truthful and fits when a stuck valve makes the answer much larg
   set_time_limit(120s)
   (seed, level, letter) = each((7, Level.medium, "J"), (9, Level.hard, "S"))
   usual = puzzle.make(seed, level)
-  made = usual.with_stuck(marking.read_try(usual.town, letter)[0])
+  made = usual.with_stuck(lettering.read_try(usual.town, letter)[0])
   expect made.findings.answer.size >= 8
   expect_true_stuck_key(usual, made, letter)
 }
@@ -287,7 +288,7 @@ test "the key says to follow the path where a stuck valve leaves it no arrow" {
   (seed, level, letter) =
     each((28, Level.medium, "M"), (38, Level.easy, "H"), (13, Level.hard, "U"))
   usual = puzzle.make(seed, level)
-  source = svg(usual.with_stuck(marking.read_try(usual.town, letter)[0]))
+  source = svg(usual.with_stuck(lettering.read_try(usual.town, letter)[0]))
   expect reader.maps(source)[1].arrow_count == 0
   expect reader.between(source, "a way in: follow the ", ". ") == "path"
 }

@@ -3,6 +3,7 @@
 import cli
 import io
 import ./key
+import ./lettering
 import ./level { Level }
 import ./mark
 import ./marking
@@ -37,19 +38,11 @@ Options is cli.Cli {
 
 fn output(options: Options, made: Puzzle) -> Text {
   letters = options.letters else return if options.key { key.svg(made) } else { sheet.svg(made) }
-  judged = marking.judge(made, marking.read_try(made.town, letters))
+  judged = marking.judge(made, lettering.read_try(made.town, letters))
   if options.words {
     mark.words(made, judged, options.hint)
   } else {
     mark.svg(made, judged, options.hint)
-  }
-}
-
-fn complaint(problem: marking.BadTry) -> LogLine {
-  match problem {
-    :not_a_letter(char) =>
-      "--try takes only the letters A to Z, commas and spaces, and not {char.text()}"
-    :no_such_valve(letter) => "this map has no valve {letter.text()}"
   }
 }
 
@@ -64,12 +57,17 @@ fn main() -> u8 {
 
   made = match options.stuck {
     none => usual
-    some(letter) => usual.with_stuck(stuck.read(usual.town, letter)) catch e {
-      return io.report(2, "shut-off-the-leak: can't use --stuck {letter}: {e.reason}")
+    some(letter) => usual.with_stuck(lettering.read_one(usual.town, letter)) catch e {
+      reason = match e {
+        lettering.BadLetter(problem) => problem.reason
+        stuck.Refusal(refusal) => refusal.reason
+      }
+
+      return io.report(2, "shut-off-the-leak: can't use --stuck {letter}: {reason}")
     }
   }
 
-  text = output(options, made) catch e { return io.report(2, "shut-off-the-leak: {complaint(e)}") }
+  text = output(options, made) catch e { return io.report(2, "shut-off-the-leak: {e.reason()}") }
   io.save_or_print(options.out?.path(), add => add(text)) catch e {
     return io.report(1, "shut-off-the-leak: {e}")
   }

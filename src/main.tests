@@ -191,7 +191,7 @@ test "--stuck works for the sheet, the key and a mark, with a new answer if need
   set_time_limit(120s)
   with_tool(() => {
     usual = puzzle.make(12, :medium)
-    made = usual.with_stuck(marking.read_try(usual.town, "U")[0])
+    made = usual.with_stuck(lettering.read_try(usual.town, "U")[0])
     expect run_command("12 -s u") == CommandResult { stdout: sheet.svg(made) }
     expect run_command("12 --stuck U --key") == CommandResult { stdout: key.svg(made) }
     expect run_command("12 -s U -t '' -o mark.svg") == CommandResult {}

@@ -1,6 +1,7 @@
 // Draws a town's mains, valves and landmarks.
 import markup
 import ./art
+import ./lettering
 import ./network { Flow }
 import ./puzzle { Puzzle }
 import ./scenery
@@ -10,9 +11,6 @@ const block = 80
 const half_block = block / 2
 const margin = 56
 const arrow_setback = 6
-
-// I and O would pass for digits.
-const letters = "ABCDEFGHJKLMNPQRSTUVWXYZ"
 
 pub data Point { x: Int, y: Int }
 
@@ -30,16 +28,6 @@ fn middle(main: Main) -> Point {
 }
 
 fn placed(point: Point, picture: Html) -> Html { art.placed(point.x, point.y, picture) }
-
-// Valves are lettered in reading order, so that their letters give nothing away.
-pub fn letter(town: Town, valve: Size) -> Str {
-  own = middle(town.mains[valve])
-  rank = town.mains.count(main => {
-    main.has_valve and (middle(main).y, middle(main).x) < (own.y, own.x)
-  })
-
-  letters[rank..rank + 1]
-}
 
 // The pipe from a spot to the middles of its mains. No piece has a valve partway along it.
 data Piece { path: Text, place: Size }
@@ -171,14 +159,19 @@ fn landmark(town: Town, spot: Spot, picture: Html, name: Str) -> Html {
   "{placed(center, picture)}{art.placed(center.x, center.y + drop, art.caption(name))}"
 }
 
-fn Scene.valve(self, valve: Size) -> Html {
-  name = letter(@town, valve)
+fn Scene.valves(self) -> List<Html> {
+  valves = @town.network().valves()
+  letters = lettering.spelled(@town, valves)
+  List.filled_by(valves.size, index => @valve(valves[index], letters[index]))
+}
+
+fn Scene.valve(self, valve: Size, letter: Str) -> Html {
   picture = if @stuck == valve {
-    art.stuck_valve(name)
+    art.stuck_valve(letter)
   } else if @closed.has(valve) {
-    art.closed_valve(name)
+    art.closed_valve(letter)
   } else {
-    art.valve(name)
+    art.valve(letter)
   }
 
   placed(middle(@town.mains[valve]), picture)
@@ -215,11 +208,10 @@ fn Scene.draw(self, frame: Frame) -> Html {
   (width, height) = (corner.x + margin, corner.y + margin)
   (band, arrows) = @leak()
   sites = @town.spots().map(spot => @site(spot))
-  valves = @town.network().valves().map(valve => @valve(valve))
   """
     <svg class='map' x='{frame.x}' y='{frame.y}' width='{frame.width}' height='{frame.height}' viewBox='0 0 {width} {height}'>
     <rect x='1' y='1' width='{width - 2}' height='{height - 2}' rx='18' fill='{art.ground}' stroke='#d9d3bf' stroke-width='2'/>
-    {@scenery()}{band}{@pipework()}{sites}{arrows}{valves}</svg>
+    {@scenery()}{band}{@pipework()}{sites}{arrows}{@valves()}</svg>
     """
 }
 

@@ -132,7 +132,7 @@ fn expect_letters_in_reading_order(drawing: Drawing, town: Town) {
   // The key's sentences name a valve as its map does.
   for valve in town.network().valves() {
     main = town.mains[valve]
-    expect drawing.letters([along(main, main.from, 40)])[0] == letter(town, valve)
+    expect drawing.letters([along(main, main.from, 40)])[0] == lettering.letter(town, valve)
   }
 }
 
@@ -162,8 +162,7 @@ test "any town's map is its network, and shows where the water is with any valve
     art.dry_pipe
   })
 
-  expect colored.letters(colored.points("closed"))
-    == closed.map(valve => "{letter(town, valve)}").sorted()
+  expect colored.letters(colored.points("closed")) == lettering.spelled(town, closed).sorted()
 }
 
 test "on any town's map, a stuck valve keeps its place and its letter, and lets the water past" {

@@ -1,4 +1,5 @@
 // What a visitor is told about their own try, as a page or as plain words.
+import ./lettering
 import ./map { Frame }
 import ./marking { Mark }
 import ./page { named }
@@ -47,8 +48,8 @@ fn lines(puzzle: Puzzle, mark: Mark, with_hint: Bool) -> List<Text> {
 
   if with_hint and mark.hint is some(hint) {
     said.push(match hint {
-      :close(valve) => "Hint: close {map.letter(town, valve)}."
-      :open(valve) => "Hint: open {map.letter(town, valve)}."
+      :close(valve) => "Hint: close {lettering.letter(town, valve)}."
+      :open(valve) => "Hint: open {lettering.letter(town, valve)}."
     })
   }
 
@@ -58,14 +59,13 @@ fn lines(puzzle: Puzzle, mark: Mark, with_hint: Bool) -> List<Text> {
 fn closed_line(town: Town, mark: Mark) -> Text {
   line = "You closed {if mark.closed.is_empty() { "no valves" } else { named(town, mark.closed) }}."
   stuck = mark.stuck else return line
-  "{line} {map.letter(town, stuck)} is stuck open."
+  "{line} {lettering.letter(town, stuck)} is stuck open."
 }
 
 fn burst_line(town: Town, mark: Mark) -> Text {
   route = mark.route else return "The burst runs dry."
   valves = route.reversed().filter(index => town.mains[index].has_valve)
-  letters = valves.map(valve => "{map.letter(town, valve)}")
-  "Water still gets to the burst, through {page.listed(letters)}."
+  "Water still gets to the burst, through {page.listed(lettering.spelled(town, valves))}."
 }
 
 fn spare_line(town: Town, spare: [Size]) -> Text {

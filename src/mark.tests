@@ -145,7 +145,7 @@ fn Marker.tries(self, count: Size, edit rng: Rng) -> List<List<Point>> {
 }
 
 fn marked(made: Puzzle, letters: [Text]) -> Mark {
-  marking.judge(made, marking.read_try(made.town, letters.join("")))
+  marking.judge(made, lettering.read_try(made.town, letters.join("")))
 }
 
 test "every line of a mark is what someone who has only the sheet would say" {
@@ -250,8 +250,9 @@ test "the longest lines that a mark could have fit the paper, above its map" {
   set_time_limit(120s)
   made = puzzle.make(3, :hard)
   town = made.town
-  widest =
-    town.network().valves().sorted_by(valve => -font.width(map.letter(town, valve), 1.0, false))
+  widest = town.network()
+    .valves()
+    .sorted_by(valve => -font.width(lettering.letter(town, valve), 1.0, false))
   plain = marking.judge(made, widest)
 
   // Spare valves make the widest line, and a hint with none of them makes the most lines.
@@ -304,7 +305,7 @@ test "whichever valve is stuck, a mark is true, and naming that valve only adds 
     }
 
     marker = Marker(made)
-    sentence = " {map.letter(made.town, valve)} is stuck open."
+    sentence = " {lettering.letter(made.town, valve)} is stuck open."
     for tried in marker.tries(12, edit rng) {
       closed = marker.closed_by(tried)
       without = marked(made, marker.drawing.letters(closed))
@@ -321,7 +322,7 @@ test "with a valve stuck, a mark's page has its lines, its map and a true legend
   (seed, level, letter) =
     each((11, Level.easy, "H"), (12, Level.medium, "U"), (18, Level.hard, "D"))
   usual = puzzle.make(seed, level)
-  made = usual.with_stuck(marking.read_try(usual.town, letter)[0])
+  made = usual.with_stuck(lettering.read_try(usual.town, letter)[0])
   marker = Marker(made)
   var rng = random.new(seed)
   for tried in marker.tries(4, edit rng) { expect_true_page(made, marker, tried) }
@@ -349,7 +350,7 @@ fn advised(made: Puzzle, said: [Text], verb: Str) -> List<Size> {
     rest.bytes.filter(byte => byte is 'A'..='Z')
   })
 
-  marking.read_try(made.town, letters.utf8_lossy())
+  lettering.read_try(made.town, letters.utf8_lossy())
 }
 
 test "a visitor who does all that a mark with a hint suggests never has to undo any of it" {

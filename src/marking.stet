@@ -1,10 +1,9 @@
-// Reads a visitor's try, judges it, and picks a hint for it.
-import ./map
+// Judges a visitor's try, and picks a hint for it.
+import ./lettering
 import ./network { Network, Trail, path_supplies }
 import ./puzzle { Puzzle }
 import ./route
 import ./solver { includes, is_only_answer, is_valve_set, works }
-import ./town { Town }
 
 // A try that works with too many valves holds those that could each be opened alone.
 pub type Verdict = the_answer | too_many(spare: List<Size>) | not_yet
@@ -23,45 +22,6 @@ spec fn is_same_set(one: [Size], other: [Size]) -> Bool {
   includes(one, other) and includes(other, one)
 }
 
-// Returns each main's letter, or a space if it has no valve.
-fn letters_of(town: Town) -> List<u8> {
-  List.filled_by(town.mains.size, index => {
-    if town.mains[index].has_valve { map.letter(town, index)[0] } else { ' ' }
-  })
-}
-
-pub type BadTry = not_a_letter(Char) | no_such_valve(Char)
-
-const separators = ascii_set(", ")
-
-// Leaves out a try's commas and spaces, and each "and" that has one of those on both sides.
-fn without_separators(typed: Str) -> Text {
-  words = typed.split_in(separators)
-  var kept = ""
-  for index, word in words {
-    is_joiner = 0 < index < words.size - 1 and word.equals_no_case_ascii("and")
-    if not is_joiner { kept.add(word) }
-  }
-
-  kept
-}
-
-// Returns the valves that a try such as "u, m l,Gg" or "B, K and M" names.
-pub fn read_try(town: Town, typed: Str) -> List<Size> {
-  claim if succeeds { is_valve_set(town.network(), result) }
-
-  letters = letters_of(town)
-  named = without_separators(typed)
-  for char in named.chars {
-    capital = char.upper_ascii()
-    if capital is not 'A'..='Z' { fail BadTry.not_a_letter(char) }
-    if not letters.any(letter => Char(letter) == capital) { fail BadTry.no_such_valve(capital) }
-  }
-
-  capitals = named.upper_ascii()
-  town.network().valves().filter(valve => capitals.bytes.has(letters[valve]))
-}
-
 pub fn judge(puzzle: Puzzle, tried: [Size]) -> Mark {
   proved require is_valve_set(puzzle.town.network(), tried)
 
@@ -75,7 +35,7 @@ pub fn judge(puzzle: Puzzle, tried: [Size]) -> Mark {
   claim if puzzle.stuck is some(valve) { not result.closed.has(valve) }
   claim (result.route is none) == not pipework.is_supplied(result.closed, pipework.burst)
   claim if result.route is some(path) {
-    route.is_route(pipework, letters_of(puzzle.town), result.closed, path)
+    route.is_route(pipework, lettering.by_main(puzzle.town), result.closed, path)
   }
 
   claim is_true_verdict(pipework, puzzle.findings.answer, result.closed, result.verdict)
@@ -83,7 +43,7 @@ pub fn judge(puzzle: Puzzle, tried: [Size]) -> Mark {
 
   closed = tried.filter(valve => puzzle.stuck != valve)
   network = puzzle.network()
-  letters = letters_of(puzzle.town)
+  letters = lettering.by_main(puzzle.town)
   answer = puzzle.findings.answer
   path = route.find(network, letters, closed)
   Mark {

@@ -1,6 +1,7 @@
 // What the sheet, the key and a mark have in common. A page fits on both A4 and US Letter paper.
 import markup
 import ./art
+import ./lettering
 import ./map
 import ./puzzle { Puzzle }
 import ./town { Town }
@@ -57,7 +58,7 @@ pub fn listed(words: [Text], joiner: Str = "and") -> Text {
 
 // Lists valves by their letters, in alphabetical order.
 pub fn named(town: Town, valves: [Size], joiner: Str = "and") -> Text {
-  listed(valves.map(valve => "{map.letter(town, valve)}").sorted(), joiner)
+  listed(lettering.spelled(town, valves).sorted(), joiner)
 }
 
 // Returns the names of the buildings that these valves leave dry, in reading order.
@@ -77,7 +78,7 @@ fn corner_line(x: Int, y: Int, text: Str) -> Html {
 fn name_and_corner(puzzle: Puzzle) -> (Text, Html) {
   usual = "Puzzle {puzzle.seed}, {puzzle.level.name}"
   valve = puzzle.stuck else return (usual, corner_line(780, 52, usual))
-  stuck = "{map.letter(puzzle.town, valve)} stuck"
+  stuck = "{lettering.letter(puzzle.town, valve)} stuck"
 
   // The longest seed leaves no room beside the key's title, so even the comma hangs in the margin.
   ("{usual}, {stuck}", "{corner_line(784, 34, "{usual},")}\n{corner_line(780, 52, stuck)}")

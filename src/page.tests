@@ -17,7 +17,7 @@ test "whichever valve is stuck, each page names it in full, and has room with th
       continue
     }
 
-    name = "Puzzle -9223372036854775808, {level.name}, {map.letter(made.town, valve)} stuck"
+    name = "Puzzle -9223372036854775808, {level.name}, {lettering.letter(made.town, valve)} stuck"
     for source in [sheet.svg(made), key.svg(made), mark.svg(made, marking.judge(made, []), true)] {
       expect inspector.corner(source) == name and source.contains(": {name}</title>")
       inspector.expect_room_for_words(canvas.paint(source))

@@ -1,6 +1,7 @@
 // The page that a visitor takes home.
 import markup
 import ./art
+import ./lettering
 import ./map { Frame, Point }
 import ./page
 import ./puzzle { Puzzle }
@@ -24,7 +25,7 @@ pub fn svg(puzzle: Puzzle) -> Text {
 
 fn stuck_entry(puzzle: Puzzle) -> Html {
   valve = puzzle.stuck else return ""
-  letter = map.letter(puzzle.town, valve)
+  letter = lettering.letter(puzzle.town, valve)
   picture =
     page.legend_picture(58, 828, "{map.pipe(stub, art.plain_pipe)}{art.stuck_valve(letter)}")
   words = "Stuck open: {letter} has rusted. Water passes it, and nobody can close it."

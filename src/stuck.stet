@@ -1,26 +1,15 @@
 // What becomes of a town's answer and its mistakes when one valve is stuck open.
 import ./findings { FenceOutcome, Findings, ShortcutOutcome, find_shortcut }
-import ./map
 import ./nearness
 import ./network { Network }
 import ./solver { includes, is_only_answer, is_valve_set, works }
 import ./town { Town }
 
-// Why a letter can't be used. The last three would break a promise that every puzzle makes.
+// Why a valve can't be stuck. Each would break a promise that every puzzle makes.
 pub table Refusal   | reason: LogLine {
-  not_one_letter    | "it has to be a single letter from A to Z"
-  no_such_valve     | "this map has no such valve"
   no_answer         | "with that valve stuck, no set of valves works"
   answers_tie       | "with that valve stuck, there's more than one answer"
   answer_is_nearest | "with that valve stuck, the nearest valves are the answer"
-}
-
-// Returns the valve that a letter names, in either case.
-pub fn read(town: Town, typed: Str) -> Size {
-  if typed.size != 1 or not typed[0].is_letter() { fail Refusal.not_one_letter }
-  capital = typed.upper_ascii()
-  town.network().valves().first_where(valve => map.letter(town, valve) == capital)
-    else fail Refusal.no_such_valve
 }
 
 // Returns the findings for a town whose `valve` is stuck, given those for when none is.

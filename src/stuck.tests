@@ -1,10 +1,12 @@
-import ./marking
+import ./lettering
 import ./page
 import ./puzzle { Puzzle }
 import ./reader { Point, Zones }
 import ./sheet
 
-fn with_letter(made: Puzzle, letter: Str) -> Puzzle { made.with_stuck(read(made.town, letter)) }
+fn with_letter(made: Puzzle, letter: Str) -> Puzzle {
+  made.with_stuck(lettering.read_one(made.town, letter))
+}
 
 test "the answer changes only if it had the stuck valve, and the mistakes only as they must" {
   set_time_limit(120s)
@@ -49,7 +51,7 @@ test "each valve of an easy town has the outcome that trying every set on its sh
   drawing = reader.maps(sheet.svg(made))[0]
   (points, burst) = (drawing.points("valve"), drawing.points("burst")[0])
   working = drawing.zones().working_sets(points.size)
-  point_of = Map.of(points, at => (marking.read_try(made.town, drawing.letters([at])[0])[0], at))
+  point_of = Map.of(points, at => (lettering.read_try(made.town, drawing.letters([at])[0])[0], at))
   for valve, at in point_of {
     found: Outcome = {
       answer = made.with_stuck(valve).findings.answer
