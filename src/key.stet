@@ -16,7 +16,7 @@ pub fn svg(puzzle: Puzzle) -> Text {
 fn answer(puzzle: Puzzle) -> Html {
   closed = puzzle.findings.answer
   heading = page.lines(20, 101, :heading, ["The answer: close {named(puzzle.town, closed)}"])
-  town = map.with_closed(puzzle, closed, Frame { x: 20, y: 114, width: 548, height: 488 })
+  town = map.with_closed(puzzle, closed, none, Frame { x: 20, y: 114, width: 548, height: 488 })
   reason = page.lines(588, 140, :body, [
     "The burst runs dry, and",
     "every named building",
@@ -25,17 +25,28 @@ fn answer(puzzle: Puzzle) -> Html {
     "No smaller set works,",
     "and no other set of {closed.size}.",
   ])
-  (top, pitch) = if puzzle.stuck is none { (300, 45) } else { (286, 42) }
-  legend = page.flow_legend(puzzle, index => (612, top + pitch * index))
-  "{heading}{town}{reason}{legend}"
+  "{heading}{town}{reason}{legend(puzzle)}"
+}
+
+// The legend has to fit beside the answer's map, between the words above it and the map's foot. A
+// stuck valve adds an eighth entry, so the rows then start higher and are closer together.
+data Rows { top: Int, pitch: Int }
+
+const seven_rows = Rows { top: 300, pitch: 45 }
+const eight_rows = Rows { top: 286, pitch: 42 }
+
+fn legend(puzzle: Puzzle) -> List<Html> {
+  rows = if puzzle.stuck is none { seven_rows } else { eight_rows }
+  page.flow_legend(puzzle, index => (612, rows.top + rows.pitch * index))
 }
 
 fn nearest(puzzle: Puzzle) -> Html {
   town = puzzle.town
   closed = puzzle.findings.nearest
-  sign = if map.has_arrow(puzzle, closed) { "arrows" } else { "path" }
+  route = town.network().shortest_leak(closed) else panic("the nearest valves leave a leak")
+  sign = if map.has_arrow(town, route) { "arrows" } else { "path" }
   (remedy, outcome) = fence_words(puzzle)
-  mistake(20, puzzle, closed, "Why not the nearest valves?", [
+  mistake(20, puzzle, closed, route, "Why not the nearest valves?", [
     "Close {named(town, closed)}, and the water still finds",
     "a way in: follow the {sign}. {remedy}",
     outcome,
@@ -62,11 +73,14 @@ fn shortcut(puzzle: Puzzle) -> Html {
   closed = puzzle.findings.shortcut
   match puzzle.findings.shortcut_outcome {
     :dries_a_building =>
-      mistake(408, puzzle, closed, "Why mind the buildings?", cut_off_words(town, closed))
-    :lacks(stuck) => mistake(408, puzzle, closed, "Why mind the stuck valve?", [
-      "Close {named(town, closed)}, and the water still finds",
-      "a way in, because {named(town, [stuck])} is stuck open.",
-    ])
+      mistake(408, puzzle, closed, none, "Why mind the buildings?", cut_off_words(town, closed))
+    :lacks(stuck) => {
+      route = town.network().shortest_leak(closed)
+      mistake(408, puzzle, closed, route, "Why mind the stuck valve?", [
+        "Close {named(town, closed)}, and the water still finds",
+        "a way in, because {named(town, [stuck])} is stuck open.",
+      ])
+    }
   }
 }
 
@@ -81,7 +95,14 @@ fn cut_off_words(town: Town, closed: [Size]) -> List<Text> {
   [first, second, "the {page.listed(page.cut_off(town, closed))}."]
 }
 
-fn mistake(x: Int, puzzle: Puzzle, closed: [Size], title: Str, reason: [Text]) -> Html {
-  picture = map.with_closed(puzzle, closed, Frame { x, y: 654, width: 372, height: 332 })
+fn mistake(
+  x: Int,
+  puzzle: Puzzle,
+  closed: [Size],
+  route: List<Size>?,
+  title: Str,
+  reason: [Text],
+) -> Html {
+  picture = map.with_closed(puzzle, closed, route, Frame { x, y: 654, width: 372, height: 332 })
   "{page.lines(x, 642, :heading, [title])}{picture}{page.lines(x, 1008, :small, reason)}"
 }

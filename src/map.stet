@@ -96,15 +96,14 @@ fn has_arch(town: Town, spot: Spot, bow: Bow) -> Bool {
   town.site(spot) is :crossing and bow_at(town, spot) == bow
 }
 
-// What a map shows. The sheet's has no flow, so that it gives nothing away. The leak follows
-// `route` back from the burst, or with none, a shortest open path.
+// What a map shows. The sheet's has no flow and no route, so that it gives nothing away.
 data Scene {
   town: Town,
   seed: Int,
   stuck: Size? = none,
   closed: List<Size> = [],
   flow: Flow? = none,
-  route: List<Size>? = none,
+  route: List<Size>? = none,  // The leak's mains, back from the burst. A dry burst has none.
 }
 
 fn Scene.color(self, place: Size) -> Str {
@@ -177,27 +176,45 @@ fn Scene.valve(self, valve: Size, letter: Str) -> Html {
   placed(middle(@town.mains[valve]), picture)
 }
 
-// If water still gets to the burst, returns a band to lay under its path, and arrows to go on top.
-fn Scene.leak(self) -> (Html, List<Html>) {
-  var spot = @town.burst(), arrows = List<Html>()
-  flow = @flow else return ("", arrows)
-  if @is_dry(spot) { return ("", arrows) }
-
-  var path = "M {position(spot)}"
-  mains = @route else @town.network().trace(flow, @town.place(spot))
-  for index in mains {
-    main = @town.mains[index]
-    heading = (if main.runs_east() { 0 } else { 90 }) + (if spot == main.to { 0 } else { 180 })
-    has_room = not main.has_valve and not @town.is_spur(main)
-    if has_room {
-      arrows.push(placed(arrow_position(@town, main), art.arrow(heading)))
-    }
-
-    spot = if spot == main.to { main.from } else { main.to }
-    path.add(" L {position(spot)}")
+// Returns the spots along a route, from the burst back to a reservoir.
+fn spots_on(town: Town, route: [Size]) -> List<Spot> {
+  var spots: List<Spot> = [town.burst()]
+  for step, index in route {
+    main = town.mains[index]
+    spots.push(if spots[step] == main.to { main.from } else { main.to })
   }
 
-  ("<g class='leak'>{art.leak_band(path)}</g>\n", arrows)
+  spots
+}
+
+fn leak_band(town: Town, route: [Size]) -> Html {
+  corners = spots_on(town, route).map(spot => position(spot).text())
+  "<g class='leak'>{art.leak_band("M {corners.join(" L ")}")}</g>\n"
+}
+
+fn has_room_for_arrow(town: Town, main: Main) -> Bool {
+  not main.has_valve and not town.is_spur(main)
+}
+
+// Whether a map of this route has any arrow.
+pub fn has_arrow(town: Town, route: [Size]) -> Bool {
+  route.any(index => has_room_for_arrow(town, town.mains[index]))
+}
+
+fn leak_arrows(town: Town, route: [Size]) -> List<Html> {
+  spots = spots_on(town, route)
+  var arrows = List<Html>()
+  for step, index in route {
+    main = town.mains[index]
+    if has_room_for_arrow(town, main) { arrows.push(arrow_toward(town, main, spots[step])) }
+  }
+
+  arrows
+}
+
+fn arrow_toward(town: Town, main: Main, end: Spot) -> Html {
+  heading = (if main.runs_east() { 0 } else { 90 }) + (if end == main.to { 0 } else { 180 })
+  placed(arrow_position(town, main), art.arrow(heading))
 }
 
 // Where a map goes on a page.
@@ -206,7 +223,8 @@ pub data Frame { x: Int, y: Int, width: Int, height: Int }
 fn Scene.draw(self, frame: Frame) -> Html {
   corner = position(Spot { column: @town.columns - 1, row: @town.rows - 1 })
   (width, height) = (corner.x + margin, corner.y + margin)
-  (band, arrows) = @leak()
+  band: Html = if @route is some(route) { leak_band(@town, route) } else { "" }
+  arrows: List<Html> = if @route is some(route) { leak_arrows(@town, route) } else { [] }
   sites = @town.spots().map(spot => @site(spot))
   """
     <svg class='map' x='{frame.x}' y='{frame.y}' width='{frame.width}' height='{frame.height}' viewBox='0 0 {width} {height}'>
@@ -219,23 +237,9 @@ pub fn unsolved(puzzle: Puzzle, frame: Frame) -> Html {
   Scene { town: puzzle.town, seed: puzzle.seed, stuck: puzzle.stuck }.draw(frame)
 }
 
-fn flow_scene(puzzle: Puzzle, closed: [Size], route: List<Size>?) -> Scene {
-  flow = puzzle.town.network().flow(closed)
-  Scene { town: puzzle.town, seed: puzzle.seed, stuck: puzzle.stuck, closed, flow, route }
-}
-
-// Shows where the water is once these valves are closed.
-pub fn with_closed(
-  puzzle: Puzzle,
-  closed: [Size],
-  frame: Frame,
-  route: List<Size>? = none,
-) -> Html {
-  flow_scene(puzzle, closed, route).draw(frame)
-}
-
-// Whether the map with these valves closed has any arrow. A leak's path may have no room for one.
-pub fn has_arrow(puzzle: Puzzle, closed: [Size]) -> Bool {
-  (_, arrows) = flow_scene(puzzle, closed, none).leak()
-  not arrows.is_empty()
+// Shows where the water is once these valves are closed, and its route, unless the burst is dry.
+pub fn with_closed(puzzle: Puzzle, closed: [Size], route: List<Size>?, frame: Frame) -> Html {
+  town = puzzle.town
+  flow = town.network().flow(closed)
+  Scene { town, seed: puzzle.seed, stuck: puzzle.stuck, closed, flow, route }.draw(frame)
 }

@@ -36,7 +36,8 @@ test "a crossing is unmistakable, whichever valves are beside it and however the
   // The valves are only drawn closed, so that each main keeps one color.
   network = town.network()
   closed: List<Size> = if each(false, true) { network.valves() } else { [] }
-  svg = Scene { town, seed: 1, closed, flow: network.flow([]) }.draw(frame).xml()
+  (flow, route) = (network.flow([]), network.shortest_leak([]))
+  svg = Scene { town, seed: 1, closed, flow, route }.draw(frame).xml()
   Point { x, y } = position(crossing)
   (under, over) = if reservoir.row == 2 {
     (art.dry_pipe, art.wet_pipe)
@@ -46,7 +47,7 @@ test "a crossing is unmistakable, whichever valves are beside it and however the
 
   looks.expect_clear_hop(canvas.paint(svg), (x, y), under, over)
   for stuck in network.valves() {
-    rusted = Scene { town, seed: 1, stuck, closed, flow: network.flow([]) }.draw(frame).xml()
+    rusted = Scene { town, seed: 1, stuck, closed, flow, route }.draw(frame).xml()
     looks.expect_clear_hop(canvas.paint(rusted), (x, y), under, over)
   }
 }
@@ -144,9 +145,9 @@ test "any town's map is its network, and shows where the water is with any valve
   network = town.network()
   share = rng.float()
   closed = network.valves().filter(_ => rng.chance(share))
-  flow = network.flow(closed)
+  (flow, route) = (network.flow(closed), network.shortest_leak(closed))
   plain = reader.maps(Scene { town, seed }.draw(frame).xml())[0]
-  colored = reader.maps(Scene { town, seed, closed, flow }.draw(frame).xml())[0]
+  colored = reader.maps(Scene { town, seed, closed, flow, route }.draw(frame).xml())[0]
 
   for drawing in [plain, colored] {
     expect_same_network(drawing, town)
@@ -173,9 +174,9 @@ test "on any town's map, a stuck valve keeps its place and its letter, and lets 
   network = town.network()
   stuck = rng.choice(network.valves()) else panic("a valve")
   closed = network.valves().filter(valve => valve != stuck and rng.chance(0.3))
-  flow = network.flow(closed)
+  (flow, route) = (network.flow(closed), network.shortest_leak(closed))
   plain = reader.maps(Scene { town, seed, stuck }.draw(frame).xml())[0]
-  colored = reader.maps(Scene { town, seed, stuck, closed, flow }.draw(frame).xml())[0]
+  colored = reader.maps(Scene { town, seed, stuck, closed, flow, route }.draw(frame).xml())[0]
 
   for drawing in [plain, colored] {
     expect_same_network(drawing, town)

@@ -9,7 +9,7 @@ import ./town { Town }
 pub fn svg(puzzle: Puzzle, mark: Mark, with_hint: Bool) -> Text {
   said = page.lines(20, 101, :body, lines(puzzle, mark, with_hint))
   frame = Frame { x: 20, y: 228, width: 760, height: 676 }
-  town = map.with_closed(puzzle, mark.closed, frame, mark.route)
+  town = map.with_closed(puzzle, mark.closed, mark.route, frame)
 
   // The entries go down each column, so that those that contrast are together.
   legend = page.flow_legend(puzzle, index => (48 + 186 * (index / 2), 950 + 50 * (index % 2)))

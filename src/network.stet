@@ -197,6 +197,15 @@ pub fn Network.trace(self, flow: Flow, place: Size) -> List<Size> {
   path
 }
 
+// Returns a shortest open path from the burst back to a reservoir, or none if the burst is dry.
+pub fn Network.shortest_leak(self, closed: [Size]) -> List<Size>? {
+  claim (result is not none) == @is_supplied(closed, @burst)
+  claim if result is some(path) { @is_open_path(closed, path, @burst) }
+
+  flow = @flow(closed)
+  if flow.is_wet(@burst) { @trace(flow, @burst) } else { none }
+}
+
 pub fn Network.valves(self) -> List<Size> {
   claim every pipe: Size {
     result.has(pipe) == (pipe < @pipes.size and @pipes[pipe].has_valve)
