@@ -1,9 +1,9 @@
 // Checks that a map is clear, and agrees with itself, from nothing but what's drawn on it.
 import ./art
-import ./canvas { Canvas }
+import ./canvas { Canvas, Point }
 import ./level { Level }
 import ./looks { Look }
-import ./reader { Drawing, Point }
+import ./reader { Drawing }
 
 // The sheet's map, which gives nothing away.
 pub fn expect_unsolved(drawing: Drawing, level: Level) {
@@ -96,7 +96,7 @@ pub fn expect_room_for_words(paper: Canvas) {
   lines = paper.labels.filter(label => not label.words.is_empty())
   for index, line in lines {
     (low, high) = (line.low, line.high)
-    center = between(low, high)
+    center = midpoint(low, high)
     near = paper.around(center, max(high.0 - center.0, high.1 - center.1) + 1)
     color = near.color_at(center)
     expect color != "none"
@@ -112,7 +112,7 @@ pub fn expect_room_for_words(paper: Canvas) {
   }
 }
 
-pub fn between(a: Point, b: Point) -> Point { ((a.0 + b.0) / 2, (a.1 + b.1) / 2) }
+pub fn midpoint(a: Point, b: Point) -> Point { ((a.0 + b.0) / 2, (a.1 + b.1) / 2) }
 
 fn expect_clear_junctions(drawing: Drawing, level: Level) {
   ends = drawing.pieces.flat_map(piece => [piece.start, piece.end])
@@ -125,7 +125,7 @@ fn expect_clear_junctions(drawing: Drawing, level: Level) {
   }
 
   // Where two pieces have the same middle they cross, and the one on top is a hop with no dot.
-  middles = drawing.pieces.map(piece => between(piece.start, piece.end))
+  middles = drawing.pieces.map(piece => midpoint(piece.start, piece.end))
   for index, piece in drawing.pieces {
     expect piece.is_hop == middles[..index].has(middles[index])
     expect not joins.has(middles[index])
@@ -181,7 +181,7 @@ fn expect_real_leak(drawing: Drawing) {
   expect path[0] == drawing.points("burst")[0]
   expect drawing.points("reservoir").has(path[path.size - 1])
 
-  halfway = List.filled_by(path.size - 1, step => between(path[step], path[step + 1]))
+  halfway = List.filled_by(path.size - 1, step => midpoint(path[step], path[step + 1]))
   expect not halfway.any(point => drawing.points("closed").has(point))
   for step in 1..halfway.size {
     (from, to) = (halfway[step - 1], halfway[step])
@@ -194,8 +194,8 @@ fn expect_real_leak(drawing: Drawing) {
 
 fn expect_clear_hops(drawing: Drawing) {
   for hop in drawing.pieces.filter(piece => piece.is_hop) {
-    center = between(hop.start, hop.end)
-    under = drawing.pieces.first_where(piece => between(piece.start, piece.end) == center)
+    center = midpoint(hop.start, hop.end)
+    under = drawing.pieces.first_where(piece => midpoint(piece.start, piece.end) == center)
       else panic("a lower pipe")
     looks.expect_clear_hop(drawing.canvas, center, under.color, hop.color)
   }
@@ -226,7 +226,7 @@ fn expect_arrows_to_burst(drawing: Drawing) {
   var headings = Map<Point, Point>()
   for step in 1..path.size {
     (from, to) = (path[step], path[step - 1])
-    (x, y) = between(from, to)
+    (x, y) = midpoint(from, to)
     heading = ((to.0 - from.0).sign(), (to.1 - from.1).sign())
     if step < path.size - 1 and not drawing.points("valve").has((x, y)) {
       headings[(x, y)] = heading
@@ -250,7 +250,7 @@ pub fn arrow_place(drawing: Drawing, middle: Point) -> Point {
   (x, y) = middle
   for south in [1, -1] {
     crossing = (x, y + 40 * south)
-    has_hop = drawing.pieces.any(hop => hop.is_hop and between(hop.start, hop.end) == crossing)
+    has_hop = drawing.pieces.any(hop => hop.is_hop and midpoint(hop.start, hop.end) == crossing)
     if has_hop and drawing.canvas.color_at((x, crossing.1 - 22 * south)) == art.ink {
       return (x, y - 6 * south)
     }

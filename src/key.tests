@@ -1,13 +1,13 @@
 // These tests judge the two pages by what's drawn and written on them, and nothing else.
 import ./art
-import ./canvas
+import ./canvas { Point }
 import ./inspector
 import ./lettering
 import ./level { Level }
 import ./looks
 import ./marking
 import ./puzzle { Puzzle }
-import ./reader { Drawing, Point, Zones }
+import ./reader { Drawing, Zones }
 import ./sheet
 
 // The letters in a sentence such as "close A, B and C".
@@ -48,7 +48,7 @@ fn expect_tempting_fence(zones: Zones, fence: [Point], answer: [Point]) {
 fn has_wet_crossing_dry(drawing: Drawing) -> Bool {
   drawing.pieces.any(
     hop => hop.is_hop and drawing.pieces.any(under => {
-      inspector.between(under.start, under.end) == inspector.between(hop.start, hop.end)
+      inspector.midpoint(under.start, under.end) == inspector.midpoint(hop.start, hop.end)
         and under.color != hop.color
     })
   )
@@ -107,7 +107,7 @@ test "solving the sheet by trying every set gives the key's answer, and the key 
   expect_closed_are_nearest(near)
 
   // The key says to follow the arrows, so the last of them has to lead into the burst.
-  last_arrow = inspector.arrow_place(near, inspector.between(near.leak[0], near.leak[1]))
+  last_arrow = inspector.arrow_place(near, inspector.midpoint(near.leak[0], near.leak[1]))
   expect looks.arrow(near.canvas, last_arrow) is not none
   missed = letters_in(reader.between(key_svg, "Closing ", " too"))
   fence = near.points("closed") + valves.filter(valve => missed.has(town.letters([valve])[0]))

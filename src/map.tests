@@ -62,10 +62,10 @@ fn any_town(level: Level, edit rng: Rng) -> Town {
   }
 }
 
-fn on_paper(spot: Spot) -> reader.Point { (56 + 80 * spot.column, 56 + 80 * spot.row) }
+fn on_paper(spot: Spot) -> canvas.Point { (56 + 80 * spot.column, 56 + 80 * spot.row) }
 
 // Returns the point that's so far along a main from one of its ends.
-fn along(main: Main, end: Spot, distance: Int) -> reader.Point {
+fn along(main: Main, end: Spot, distance: Int) -> canvas.Point {
   (x, y) = on_paper(end)
   step = if end == main.from { distance } else { -distance }
   if main.from.row == main.to.row { (x + step, y) } else { (x, y + step) }
@@ -189,7 +189,7 @@ test "on any town's map, a stuck valve keeps its place and its letter, and lets 
 }
 
 // Returns a valve's gray at its middle, and the points at which it covers the paper.
-fn in_gray(picture: Html) -> (Int, Set<reader.Point>) {
+fn in_gray(picture: Html) -> (Int, Set<canvas.Point>) {
   paper = canvas.paint(picture.xml())
   points = List.filled_by(50 * 50, index => (index % 50 - 25, index / 50 - 25))
   (looks.gray(paper.color_at((0, 0))), Set.of(points.filter(at => paper.color_at(at) != "none")))

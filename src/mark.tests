@@ -1,13 +1,13 @@
 // These tests mark a try from the sheet's picture alone, in the ticket's words, and compare.
 import random { Rng }
-import ./canvas
+import ./canvas { Point }
 import ./font
 import ./inspector
 import ./key
 import ./level { Level }
 import ./marking
 import ./puzzle
-import ./reader { Drawing, Point, Zones }
+import ./reader { Drawing, Zones }
 import ./sheet
 
 // What someone who has only the sheet can work out.
@@ -213,7 +213,7 @@ fn expect_true_page(made: Puzzle, marker: Marker, tried: [Point]) {
     return
   }
 
-  middles = List.filled_by(path.size - 1, step => inspector.between(path[step], path[step + 1]))
+  middles = List.filled_by(path.size - 1, step => inspector.midpoint(path[step], path[step + 1]))
   expect middles.filter(middle => valves.has(middle)) == way
   expect middles.size == marker.least_length(way)
 }

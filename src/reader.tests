@@ -1,8 +1,6 @@
 // Reads a map back out of its SVG, and follows its pipes as a visitor would: pieces join where
 // their ends meet. It calls none of the program's code.
-import ./canvas { Canvas }
-
-pub type Point = (Int, Int)
+import ./canvas { Canvas, Point }
 
 pub data Piece { start: Point, end: Point, color: Text, is_hop: Bool }
 

@@ -1,7 +1,8 @@
+import ./canvas { Point }
 import ./lettering
 import ./page
 import ./puzzle { Puzzle }
-import ./reader { Point, Zones }
+import ./reader
 import ./sheet
 
 fn with_letter(made: Puzzle, letter: Str) -> Puzzle {
