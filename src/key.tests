@@ -8,6 +8,7 @@ import ./looks
 import ./marking
 import ./puzzle { Puzzle }
 import ./reader { Drawing, Zones }
+import ./samples
 import ./sheet
 
 // The letters in a sentence such as "close A, B and C".
@@ -160,7 +161,7 @@ test "the first mistake's words stop short of the second's, in a wide font too" 
 test "the legend explains a stuck valve, and everything still has room" {
   set_time_limit(120s)
   made = puzzle.make(11, :easy)
-  source = svg(made.with_stuck(lettering.read_try(made.town, "C")[0]))
+  source = svg(samples.with_letter(made, "C"))
   paper = canvas.paint(source)
   inspector.expect_true_legend(paper)
   inspector.expect_stuck_in_legend(paper)
@@ -264,21 +265,14 @@ test "whichever valve is stuck, the key has the sheet's only answer, and is trut
   set_time_limit(120s)
   (seed, level) = each((0, Level.easy), (3, Level.easy), (5, Level.easy), (12, Level.medium))
   usual = puzzle.make(seed, level)
-  for valve in usual.town.network().valves() {
-    made = usual.with_stuck(valve) catch _ {
-      expect usual.findings.answer.has(valve)
-      continue
-    }
-
-    expect_true_stuck_key(usual, made, lettering.letter(usual.town, valve))
-  }
+  for (letter, made) in samples.every_stuck(usual) { expect_true_stuck_key(usual, made, letter) }
 }
 
 test "the key is truthful and fits when a stuck valve makes the answer much larger" {
   set_time_limit(120s)
   (seed, level, letter) = each((7, Level.medium, "J"), (9, Level.hard, "S"))
   usual = puzzle.make(seed, level)
-  made = usual.with_stuck(lettering.read_try(usual.town, letter)[0])
+  made = samples.with_letter(usual, letter)
   expect made.findings.answer.size >= 8
   expect_true_stuck_key(usual, made, letter)
 }
@@ -288,7 +282,7 @@ test "the key says to follow the path where a stuck valve leaves it no arrow" {
   (seed, level, letter) =
     each((28, Level.medium, "M"), (38, Level.easy, "H"), (13, Level.hard, "U"))
   usual = puzzle.make(seed, level)
-  source = svg(usual.with_stuck(lettering.read_try(usual.town, letter)[0]))
+  source = svg(samples.with_letter(usual, letter))
   expect reader.maps(source)[1].arrow_count == 0
   expect reader.between(source, "a way in: follow the ", ". ") == "path"
 }
@@ -297,12 +291,7 @@ test "the key says to follow the path where a stuck valve leaves it no arrow" {
 test "whichever valve is stuck, what the key says to follow is on its map" {
   set_time_limit(120s)
   usual = puzzle.make(each(20..60), :easy)
-  for valve in usual.town.network().valves() {
-    made = usual.with_stuck(valve) catch _ {
-      expect usual.findings.answer.has(valve)
-      continue
-    }
-
+  for (_, made) in samples.every_stuck(usual) {
     source = nearest(made).xml()
     [near] = reader.maps(source) else panic("a mistake has one map")
     expect not near.leak.is_empty()

@@ -1,6 +1,7 @@
 // These tests run the real main on a simulated machine.
 import server/scenarios { CommandResult, read_file, run_command }
 import ./inspector
+import ./samples
 
 fn with_tool(scene: fn()) { scenarios.run(main, autostart: false, files: [], scene) }
 
@@ -191,7 +192,7 @@ test "--stuck works for the sheet, the key and a mark, with a new answer if need
   set_time_limit(120s)
   with_tool(() => {
     usual = puzzle.make(12, :medium)
-    made = usual.with_stuck(lettering.read_try(usual.town, "U")[0])
+    made = samples.with_letter(usual, "U")
     expect run_command("12 -s u") == CommandResult { stdout: sheet.svg(made) }
     expect run_command("12 --stuck U --key") == CommandResult { stdout: key.svg(made) }
     expect run_command("12 -s U -t '' -o mark.svg") == CommandResult {}

@@ -8,6 +8,7 @@ import ./level { Level }
 import ./marking
 import ./puzzle
 import ./reader { Drawing, Zones }
+import ./samples
 import ./sheet
 
 // What someone who has only the sheet can work out.
@@ -298,14 +299,9 @@ test "whichever valve is stuck, a mark is true, and naming that valve only adds 
   (seed, level) = each((0, Level.easy), (3, Level.easy), (11, Level.easy), (12, Level.medium))
   usual = puzzle.make(seed, level)
   var rng = random.new(seed)
-  for valve in usual.town.network().valves() {
-    made = usual.with_stuck(valve) catch _ {
-      expect usual.findings.answer.has(valve)
-      continue
-    }
-
+  for (letter, made) in samples.every_stuck(usual) {
     marker = Marker(made)
-    sentence = " {lettering.letter(made.town, valve)} is stuck open."
+    sentence = " {letter} is stuck open."
     for tried in marker.tries(12, edit rng) {
       closed = marker.closed_by(tried)
       without = marked(made, marker.drawing.letters(closed))
@@ -322,7 +318,7 @@ test "with a valve stuck, a mark's page has its lines, its map and a true legend
   (seed, level, letter) =
     each((11, Level.easy, "H"), (12, Level.medium, "U"), (18, Level.hard, "D"))
   usual = puzzle.make(seed, level)
-  made = usual.with_stuck(lettering.read_try(usual.town, letter)[0])
+  made = samples.with_letter(usual, letter)
   marker = Marker(made)
   var rng = random.new(seed)
   for tried in marker.tries(4, edit rng) { expect_true_page(made, marker, tried) }

@@ -3,6 +3,7 @@ import ./inspector
 import ./level { Level }
 import ./looks
 import ./puzzle
+import ./samples
 
 fn picture_beside(paper: Canvas, words: Str) -> canvas.Point {
   (x, y) = paper.find(words)
@@ -48,7 +49,7 @@ test "the instructions end before the paper does, in a wide font too" {
 test "the legend explains a stuck valve, and everything still has room" {
   set_time_limit(120s)
   made = puzzle.make(11, :easy)
-  source = svg(made.with_stuck(lettering.read_try(made.town, "C")[0]))
+  source = svg(samples.with_letter(made, "C"))
   paper = canvas.paint(source)
   (x, y) = paper.find("Stuck open: C has rusted. Water passes it, and nobody can close it.")
   expect looks.look(paper, (x - 44, y - 5)) == :stuck_valve
@@ -65,7 +66,7 @@ fn blanks_across(paper: Canvas, row: Int, least_width: Int) -> Int {
 test "a stuck valve's larger answer has its own number of blanks" {
   set_time_limit(120s)
   made = puzzle.make(12, :medium)
-  paper = canvas.paint(svg(made.with_stuck(lettering.read_try(made.town, "U")[0])))
+  paper = canvas.paint(svg(samples.with_letter(made, "U")))
   _ = paper.find("It can be done with just 5 valves.")
   _ = paper.find("Only one set of 5 works. Write its letters here.")
   expect blanks_across(paper, 996, 40) == 5

@@ -3,11 +3,8 @@ import ./lettering
 import ./page
 import ./puzzle { Puzzle }
 import ./reader
+import ./samples { with_letter }
 import ./sheet
-
-fn with_letter(made: Puzzle, letter: Str) -> Puzzle {
-  made.with_stuck(lettering.read_one(made.town, letter))
-}
 
 test "the answer changes only if it had the stuck valve, and the mistakes only as they must" {
   set_time_limit(120s)
