@@ -137,21 +137,18 @@ fn expect_letters_in_reading_order(drawing: Drawing, town: Town) {
   }
 }
 
-test "any town's map is its network, and shows where the water is with any valves closed" {
-  set_time_limit(120s)
-  (seed, level) = (each(0..50), each(Level.all))
-  var rng = random.new(seed)
-  town = any_town(level, edit rng)
+// Draws a town as a sheet would, and then with these valves closed, and checks both maps.
+fn expect_true_maps(town: Town, seed: Int, level: Level, stuck: Size?, closed: [Size]) {
   network = town.network()
-  share = rng.float()
-  closed = network.valves().filter(_ => rng.chance(share))
   (flow, route) = (network.flow(closed), network.shortest_leak(closed))
-  plain = reader.maps(Scene { town, seed }.draw(frame).xml())[0]
-  colored = reader.maps(Scene { town, seed, closed, flow, route }.draw(frame).xml())[0]
+  plain = reader.maps(Scene { town, seed, stuck }.draw(frame).xml())[0]
+  colored = reader.maps(Scene { town, seed, stuck, closed, flow, route }.draw(frame).xml())[0]
+  stuck_mains: List<Main> = if stuck is some(valve) { [town.mains[valve]] } else { [] }
 
   for drawing in [plain, colored] {
     expect_same_network(drawing, town)
     expect_letters_in_reading_order(drawing, town)
+    expect drawing.points("stuck") == stuck_mains.map(main => along(main, main.from, 40))
   }
 
   inspector.expect_unsolved(plain, level)
@@ -166,26 +163,25 @@ test "any town's map is its network, and shows where the water is with any valve
   expect colored.letters(colored.points("closed")) == lettering.spelled(town, closed).sorted()
 }
 
+test "any town's map is its network, and shows where the water is with any valves closed" {
+  set_time_limit(120s)
+  (seed, level) = (each(0..50), each(Level.all))
+  var rng = random.new(seed)
+  town = any_town(level, edit rng)
+  share = rng.float()
+  closed = town.network().valves().filter(_ => rng.chance(share))
+  expect_true_maps(town, seed, level, none, closed)
+}
+
 test "on any town's map, a stuck valve keeps its place and its letter, and lets the water past" {
   set_time_limit(120s)
   (seed, level) = (each(50..65), each(Level.all))
   var rng = random.new(seed)
   town = any_town(level, edit rng)
-  network = town.network()
-  stuck = rng.choice(network.valves()) else panic("a valve")
-  closed = network.valves().filter(valve => valve != stuck and rng.chance(0.3))
-  (flow, route) = (network.flow(closed), network.shortest_leak(closed))
-  plain = reader.maps(Scene { town, seed, stuck }.draw(frame).xml())[0]
-  colored = reader.maps(Scene { town, seed, stuck, closed, flow, route }.draw(frame).xml())[0]
-
-  for drawing in [plain, colored] {
-    expect_same_network(drawing, town)
-    expect_letters_in_reading_order(drawing, town)
-    expect drawing.points("stuck") == [along(town.mains[stuck], town.mains[stuck].from, 40)]
-  }
-
-  inspector.expect_unsolved(plain, level)
-  inspector.expect_true_flow(colored, level)
+  valves = town.network().valves()
+  stuck = rng.choice(valves) else panic("a valve")
+  closed = valves.filter(valve => valve != stuck and rng.chance(0.3))
+  expect_true_maps(town, seed, level, stuck, closed)
 }
 
 // Returns a valve's gray at its middle, and the points at which it covers the paper.
