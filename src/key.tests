@@ -11,10 +11,129 @@ import ./reader { Drawing, Zones }
 import ./samples
 import ./sheet
 
-// The letters in a sentence such as "close A, B and C".
-fn letters_in(sentence: Str) -> List<Text> {
-  words = sentence.replace(",", "")
-  words.words().filter(word => word.size == 1).map(word => "{word}")
+// A building's picture is followed by its name, and then by its tick or cross.
+fn dry_names(drawing: Drawing) -> List<Text> {
+  var names = List<Text>()
+  for index, symbol in drawing.symbols {
+    if symbol.class == "cut-off" { names.push(drawing.symbols[index - 1].label.lower_ascii()) }
+  }
+
+  names.sorted()
+}
+
+fn shapes(drawing: Drawing) -> List<(Point, Point)> {
+  drawing.pieces.map(piece => (piece.start, piece.end))
+}
+
+fn expect_same_town(drawing: Drawing, other: Drawing) {
+  expect shapes(drawing) == shapes(other)
+  for class in ["valve", "burst", "reservoir", "building"] {
+    expect drawing.points(class) == other.points(class)
+  }
+
+  expect other.points("valve").all(valve => drawing.letters([valve]) == other.letters([valve]))
+}
+
+// Returns the first valve on every way out of the burst, stuck or not.
+fn fence_of(zones: Zones) -> List<Point> {
+  zones.valves
+    .filter(((_, one, other)) => (one == zones.burst) != (other == zones.burst))
+    .map(((at, _, _)) => at)
+}
+
+// Returns the words under a mistake's map, as one line.
+fn reason(paper: canvas.Canvas, x: Int) -> Text {
+  lines = paper.labels.filter(label => label.at.0 == x and label.at.1 > 1000)
+  expect lines.all(line => line.high.0 <= x + 378)
+  lines.map(line => line.words).join(" ")
+}
+
+fn letter_list(drawing: Drawing, valves: [Point]) -> Text { page.listed(drawing.letters(valves)) }
+
+fn to_follow(drawing: Drawing) -> Text {
+  if drawing.arrow_count > 0 { "arrows" } else { "path" }
+}
+
+fn expect_true_nearest(near: Drawing, words: Str, answer: [Point]) {
+  zones = near.zones()
+  closed = near.points("closed")
+  fence = fence_of(zones)
+  ending = if zones.stuck.first() is some(stuck) and fence.has(stuck) {
+    expect not zones.works(fence.filter(valve => valve != stuck))
+    "{letter_list(near, zones.stuck)} is stuck open, so the water has to be stopped farther out."
+  } else {
+    expect zones.works(fence) and (fence == answer or fence.size > answer.size)
+    missed = letter_list(near, fence.filter(valve => not closed.has(valve)))
+    if fence == answer {
+      "Closing {missed} too would stop it, and that is the answer."
+    } else {
+      "Closing {missed} too would stop it, but that makes {fence.size} valves, not {answer.size}."
+    }
+  }
+
+  expect not near.leak.is_empty()
+  expect words
+    == "Close {letter_list(near, closed)}, and the water still finds a way in: "
+      + "follow the {to_follow(near)}. {ending}"
+}
+
+fn expect_true_shortcut(short: Drawing, words: Str, answer: [Point]) {
+  zones = short.zones()
+  closed = short.points("closed")
+  expect closed.size <= answer.size
+  ending =
+    words.strip_prefix("Close {letter_list(short, closed)}, and the ") else panic("its valves")
+  if short.leak.is_empty() {
+    expect ending.starts_with("burst runs dry. But that also cuts off the ")
+    named_dry = reader.between(ending.replace("the water to ", ""), "off the ", ".")
+    expect named_dry.replace(" and ", ", ").split_text(", ").map(name => "{name}").sorted()
+      == dry_names(short)
+    return
+  }
+
+  expect ending
+    == "water still finds a way in, because {letter_list(short, zones.stuck)} is stuck open."
+  expect not zones.wet(closed + zones.stuck).has(zones.burst)
+
+  // The buildings are left out only if no other set that's as small as the answer dries the burst.
+  expect Zones { ..zones, buildings: [] }.working_sets(answer.size) == [copy answer]
+}
+
+// The maps of the answer, the nearest valves and the shortcut.
+data KeyMaps { solved: Drawing, near: Drawing, short: Drawing }
+
+// Solves the sheet by trying every set, and checks the key's maps and words against that.
+fn checked_key(made: Puzzle) -> KeyMaps {
+  (sheet_svg, key_svg) = (sheet.svg(made), svg(made))
+  [town] = reader.maps(sheet_svg) else panic("the sheet has one map")
+  [solved, near, short] = reader.maps(key_svg) else panic("the key has three maps")
+  paper = canvas.paint(key_svg)
+  for page in [canvas.paint(sheet_svg), paper] { inspector.expect_room_for_words(page) }
+
+  inspector.expect_unsolved(town, made.level)
+  valves = town.points("valve")
+  expect Set.of(town.letters(valves)).size == valves.size
+  for drawing in [solved, near, short] {
+    expect_same_town(drawing, town)
+    expect drawing.points("stuck") == town.points("stuck")
+    inspector.expect_true_flow(drawing, made.level)
+  }
+
+  count = reader.between(sheet_svg, "with just ", " valves").to_int() else panic("a count")
+  answer = solved.points("closed")
+  expect town.zones().working_sets(count) == [answer] and answer.size == count
+  expect key_svg.contains("no other set of {count}.")
+
+  // The answer is marked as the answer, when it's typed just as the key lists it.
+  typed = reader.between(key_svg, "The answer: close ", "<")
+  expect typed == letter_list(town, answer)
+  expect marking.judge(made, lettering.read_try(made.town, typed)).verdict == :the_answer
+
+  expect key_svg.count(">Close ") == 2
+  expect_true_nearest(near, reason(paper, 20), answer)
+  expect_true_shortcut(short, reason(paper, 408), answer)
+  expect key_svg.contains("Why mind the buildings?") == short.leak.is_empty()
+  KeyMaps { solved, near, short }
 }
 
 // The closed valves stand out as the nearest, and seem to surround the burst. A block is 80 long.
@@ -33,10 +152,9 @@ fn expect_closed_are_nearest(drawing: Drawing) {
   expect closed.any(shut => shut.1 < y) and closed.any(shut => shut.1 > y)
 }
 
-// `fence` is what the key says would stop the leak: the nearest valves, and the ones they miss.
-fn expect_tempting_fence(zones: Zones, fence: [Point], answer: [Point]) {
-  first = zones.valves.filter(((_, one, other)) => (one == zones.burst) != (other == zones.burst))
-  expect fence.sorted() == first.map(((at, _, _)) => at).sorted()
+fn expect_tempting_fence(zones: Zones, nearest: [Point], answer: [Point]) {
+  fence = fence_of(zones)
+  expect zones.stuck.is_empty() and nearest.all(valve => fence.has(valve))
   expect fence.size - answer.size is 1 | 2
   expect answer.count(valve => not fence.has(valve)) >= 2
 
@@ -55,71 +173,66 @@ fn has_wet_crossing_dry(drawing: Drawing) -> Bool {
   )
 }
 
-// A building's picture is followed by its name, and then by its tick or cross.
-fn dry_names(drawing: Drawing) -> List<Text> {
-  var names = List<Text>()
-  for index, symbol in drawing.symbols {
-    if symbol.class == "cut-off" { names.push(drawing.symbols[index - 1].label.lower_ascii()) }
-  }
-
-  names.sorted()
-}
-
-fn shapes(drawing: Drawing) -> List<(Point, Point)> {
-  drawing.pieces.map(piece => (piece.start, piece.end))
-}
-
-// The answer is marked as the answer, when it's typed just as the key lists it.
-fn expect_answer_can_be_typed(made: Puzzle, key_svg: Str) {
-  typed = reader.between(key_svg, "The answer: close ", "<")
-  expect marking.judge(made, lettering.read_try(made.town, typed)).verdict == :the_answer
-}
-
 test "solving the sheet by trying every set gives the key's answer, and the key is truthful" {
   set_time_limit(120s)
   level = each(Level.all)
-  made = puzzle.make(each(-5..7), level)
-  (sheet_svg, key_svg) = (sheet.svg(made), svg(made))
-  [town] = reader.maps(sheet_svg) else panic("the sheet has one map")
-  [solved, near, short] = reader.maps(key_svg) else panic("the key has three maps")
-
-  for source in [sheet_svg, key_svg] { inspector.expect_room_for_words(canvas.paint(source)) }
-  inspector.expect_unsolved(town, level)
-  valves = town.points("valve")
-  expect Set.of(town.letters(valves)).size == valves.size
-
-  count = reader.between(sheet_svg, "with just ", " valves").to_int() else panic("a count")
-  zones = town.zones()
-  working = zones.working_sets(count)
-  expect working == [solved.points("closed")] and working[0].size == count
-  expect letters_in(reader.between(key_svg, "The answer: close", "<")) == town.letters(working[0])
-  expect_answer_can_be_typed(made, key_svg)
-
-  for drawing in [solved, near, short] {
-    expect shapes(drawing) == shapes(town)
-    expect valves.all(valve => drawing.letters([valve]) == town.letters([valve]))
-    inspector.expect_true_flow(drawing, level)
-  }
-
-  sentences = reader.after_each(key_svg, ">Close ").map(rest => "{rest.cut_text(", and the").0}")
-  expect sentences.map(sentence => letters_in(sentence))
-    == [near, short].map(drawing => town.letters(drawing.points("closed")))
-
+  KeyMaps { solved, near, short } = checked_key(puzzle.make(each(-5..7), level))
   expect_closed_are_nearest(near)
+  expect_tempting_fence(near.zones(), near.points("closed"), solved.points("closed"))
+  expect has_wet_crossing_dry(solved)
+  expect short.leak.is_empty() and not short.points("cut-off").is_empty()
 
   // The key says to follow the arrows, so the last of them has to lead into the burst.
   last_arrow = inspector.arrow_place(near, inspector.midpoint(near.leak[0], near.leak[1]))
   expect looks.arrow(near.canvas, last_arrow) is not none
-  missed = letters_in(reader.between(key_svg, "Closing ", " too"))
-  fence = near.points("closed") + valves.filter(valve => missed.has(town.letters([valve])[0]))
-  expect zones.works(fence) and key_svg.contains("makes {fence.size} valves, not {count}.")
-  expect_tempting_fence(zones, fence, working[0])
-  expect has_wet_crossing_dry(solved)
+}
 
-  expect short.leak.is_empty() and not short.points("cut-off").is_empty()
-  expect short.points("closed").size <= count
-  named_dry = reader.between(key_svg, ">the ", ".<").replace(" and ", ", ")
-  expect named_dry.split_text(", ").map(name => "{name}").sorted() == dry_names(short)
+// The key is true, and has the seed's own town and nearest valves, with just that valve stuck.
+fn expect_true_stuck_key(usual: Puzzle, made: Puzzle, letter: Str) {
+  near = checked_key(made).near
+  usual_near = reader.maps(svg(usual))[1]
+  stuck = near.points("stuck")
+  expect_same_town(near, usual_near)
+  expect letter_list(near, stuck) == letter
+  expect near.points("closed") == usual_near.points("closed").filter(at => not stuck.has(at))
+}
+
+test "whichever valve is stuck, the key has the sheet's only answer, and is truthful" {
+  set_time_limit(120s)
+  (seed, level) = each((0, Level.easy), (3, Level.easy), (5, Level.easy), (12, Level.medium))
+  usual = puzzle.make(seed, level)
+  for (letter, made) in samples.every_stuck(usual) { expect_true_stuck_key(usual, made, letter) }
+}
+
+test "the key is truthful and fits when a stuck valve makes the answer much larger" {
+  set_time_limit(120s)
+  (seed, level, letter) = each((7, Level.medium, "J"), (9, Level.hard, "S"))
+  usual = puzzle.make(seed, level)
+  made = samples.with_letter(usual, letter)
+  expect made.findings.answer.size >= 8
+  expect_true_stuck_key(usual, made, letter)
+}
+
+test "the key says to follow the path where a stuck valve leaves it no arrow" {
+  set_time_limit(120s)
+  (seed, level, letter) =
+    each((28, Level.medium, "M"), (38, Level.easy, "H"), (13, Level.hard, "U"))
+  usual = puzzle.make(seed, level)
+  source = svg(samples.with_letter(usual, letter))
+  expect reader.maps(source)[1].arrow_count == 0
+  expect reader.between(source, "a way in: follow the ", ". ") == "path"
+}
+
+// About one town in fifty has a key with no arrow, so this takes many towns and checks just that.
+test "whichever valve is stuck, what the key says to follow is on its map" {
+  set_time_limit(120s)
+  usual = puzzle.make(each(20..60), :easy)
+  for (_, made) in samples.every_stuck(usual) {
+    source = nearest(made).xml()
+    [near] = reader.maps(source) else panic("a mistake has one map")
+    expect not near.leak.is_empty()
+    expect reader.between(source, "follow the ", ". ") == to_follow(near)
+  }
 }
 
 test "the lower pipe shows on both sides of a hop that the leak passes under" {
@@ -167,134 +280,4 @@ test "the legend explains a stuck valve, and everything still has room" {
   inspector.expect_stuck_in_legend(paper)
   inspector.expect_room_for_words(paper)
   inspector.expect_room_for_maps(source)
-}
-
-// Returns the words under a mistake's map, as one line.
-fn reason(paper: canvas.Canvas, x: Int) -> Text {
-  lines = paper.labels.filter(label => label.at.0 == x and label.at.1 > 1000)
-  expect lines.all(line => line.high.0 <= x + 378)
-  lines.map(line => line.words).join(" ")
-}
-
-fn letter_list(drawing: Drawing, valves: [Point]) -> Text { page.listed(drawing.letters(valves)) }
-
-fn to_follow(drawing: Drawing) -> Text {
-  if drawing.arrow_count > 0 { "arrows" } else { "path" }
-}
-
-fn expect_true_nearest(near: Drawing, words: Str, answer: [Point]) {
-  zones = near.zones()
-  closed = near.points("closed")
-  fence = zones.valves
-    .filter(((_, one, other)) => (one == zones.burst) != (other == zones.burst))
-    .map(((at, _, _)) => at)
-  ending = if fence.has(zones.stuck[0]) {
-    expect not zones.works(fence.filter(valve => valve != zones.stuck[0]))
-    "{letter_list(near, zones.stuck)} is stuck open, so the water has to be stopped farther out."
-  } else {
-    expect zones.works(fence) and (fence == answer or fence.size > answer.size)
-    missed = letter_list(near, fence.filter(valve => not closed.has(valve)))
-    if fence == answer {
-      "Closing {missed} too would stop it, and that is the answer."
-    } else {
-      "Closing {missed} too would stop it, but that makes {fence.size} valves, not {answer.size}."
-    }
-  }
-
-  expect not near.leak.is_empty()
-  expect words
-    == "Close {letter_list(near, closed)}, and the water still finds a way in: "
-      + "follow the {to_follow(near)}. {ending}"
-}
-
-fn expect_true_shortcut(short: Drawing, words: Str, answer: [Point]) {
-  zones = short.zones()
-  closed = short.points("closed")
-  expect closed.size <= answer.size
-  ending =
-    words.strip_prefix("Close {letter_list(short, closed)}, and the ") else panic("its valves")
-  if short.leak.is_empty() {
-    expect ending.starts_with("burst runs dry. But that also cuts off the ")
-    named_dry = reader.between(ending.replace("the water to ", ""), "off the ", ".")
-    expect named_dry.replace(" and ", ", ").split_text(", ").map(name => "{name}").sorted()
-      == dry_names(short)
-    return
-  }
-
-  expect ending
-    == "water still finds a way in, because {letter_list(short, zones.stuck)} is stuck open."
-  expect not zones.wet(closed + zones.stuck).has(zones.burst)
-
-  // The buildings are left out only if no other set that's as small as the answer dries the burst.
-  expect Zones { ..zones, buildings: [] }.working_sets(answer.size) == [copy answer]
-}
-
-fn expect_true_stuck_key(usual: Puzzle, made: Puzzle, letter: Str) {
-  (sheet_svg, key_svg) = (sheet.svg(made), svg(made))
-  [town] = reader.maps(sheet_svg) else panic("the sheet has one map")
-  [solved, near, short] = reader.maps(key_svg) else panic("the key has three maps")
-  paper = canvas.paint(key_svg)
-  for page in [canvas.paint(sheet_svg), paper] { inspector.expect_room_for_words(page) }
-
-  // Every map is of the seed's own town, with just that valve stuck.
-  usual_near = reader.maps(svg(usual))[1]
-  valves = usual_near.points("valve")
-  for drawing in [town, solved, near, short] {
-    expect shapes(drawing) == shapes(usual_near) and drawing.points("valve") == valves
-    expect valves.all(valve => drawing.letters([valve]) == usual_near.letters([valve]))
-    expect letter_list(drawing, drawing.points("stuck")) == letter
-  }
-
-  for drawing in [solved, near, short] { inspector.expect_true_flow(drawing, made.level) }
-
-  count = reader.between(sheet_svg, "with just ", " valves").to_int() else panic("a count")
-  answer = solved.points("closed")
-  expect town.zones().working_sets(count) == [answer] and answer.size == count
-  expect reader.between(key_svg, "The answer: close ", "<") == letter_list(town, answer)
-  expect key_svg.contains("no other set of {count}.")
-  expect_answer_can_be_typed(made, key_svg)
-
-  stuck = town.points("stuck")
-  expect near.points("closed") == usual_near.points("closed").filter(at => not stuck.has(at))
-  expect_true_nearest(near, reason(paper, 20), answer)
-  expect_true_shortcut(short, reason(paper, 408), answer)
-  expect key_svg.contains("Why mind the buildings?") == short.leak.is_empty()
-}
-
-test "whichever valve is stuck, the key has the sheet's only answer, and is truthful" {
-  set_time_limit(120s)
-  (seed, level) = each((0, Level.easy), (3, Level.easy), (5, Level.easy), (12, Level.medium))
-  usual = puzzle.make(seed, level)
-  for (letter, made) in samples.every_stuck(usual) { expect_true_stuck_key(usual, made, letter) }
-}
-
-test "the key is truthful and fits when a stuck valve makes the answer much larger" {
-  set_time_limit(120s)
-  (seed, level, letter) = each((7, Level.medium, "J"), (9, Level.hard, "S"))
-  usual = puzzle.make(seed, level)
-  made = samples.with_letter(usual, letter)
-  expect made.findings.answer.size >= 8
-  expect_true_stuck_key(usual, made, letter)
-}
-
-test "the key says to follow the path where a stuck valve leaves it no arrow" {
-  set_time_limit(120s)
-  (seed, level, letter) =
-    each((28, Level.medium, "M"), (38, Level.easy, "H"), (13, Level.hard, "U"))
-  usual = puzzle.make(seed, level)
-  source = svg(samples.with_letter(usual, letter))
-  expect reader.maps(source)[1].arrow_count == 0
-  expect reader.between(source, "a way in: follow the ", ". ") == "path"
-}
-
-// About one town in fifty has a key with no arrow, so this takes many towns and checks just that.
-test "whichever valve is stuck, what the key says to follow is on its map" {
-  set_time_limit(120s)
-  usual = puzzle.make(each(20..60), :easy)
-  for (_, made) in samples.every_stuck(usual) {
-    source = nearest(made).xml()
-    [near] = reader.maps(source) else panic("a mistake has one map")
-    expect not near.leak.is_empty()
-    expect reader.between(source, "follow the ", ". ") == to_follow(near)
-  }
 }
