@@ -1,9 +1,12 @@
-// These tests run the real main on a simulated machine.
+// These tests run the real main on a simulated machine. They cover its pages, a mark's lines, and
+// then the command line itself.
 import server/scenarios { CommandResult, read_file, run_command }
 import ./inspector
 import ./samples
 
 fn with_tool(scene: fn()) { scenarios.run(main, autostart: false, files: [], scene) }
+
+// The pages, printed and saved
 
 test "prints a sheet, or saves the same one" with scenarios {
   set_time_limit(120s)
@@ -24,18 +27,79 @@ test "--key prints the same puzzle's key" with scenarios {
   })
 }
 
-test "a wrong command line exits with 2, and prints no page" with scenarios {
+test "--try prints a mark's page, and -o saves either form" with scenarios {
+  set_time_limit(120s)
   with_tool(() => {
-    result = run_command(each("", "x", "1.5", "1 2", "1 --level huge", "9223372036854775808"))
-    expect result.exit_code == 2 and result.stdout == ""
+    made = puzzle.make(1, :easy)
+    empty = marking.judge(made, [])
+    expect run_command("1 -l easy -t ''") == CommandResult { stdout: mark.svg(made, empty, false) }
+    expect run_command("1 -l easy --try= --hint -o mark.svg") == CommandResult {}
+    expect read_file("mark.svg") == mark.svg(made, empty, true)
+    expect run_command("1 -l easy -t , -w -o mark.txt") == CommandResult {}
+    expect read_file("mark.txt") is some(text) and text.starts_with("You closed no valves.\n")
+    expect read_file("mark.txt") == mark.words(made, empty, false)
   })
 }
+
+test "--stuck works for the sheet, the key and a mark, with a new answer if need be"
+    with scenarios {
+  set_time_limit(120s)
+  with_tool(() => {
+    usual = puzzle.make(12, :medium)
+    made = samples.with_letter(usual, "U")
+    expect run_command("12 -s u") == CommandResult { stdout: sheet.svg(made) }
+    expect run_command("12 --stuck U --key") == CommandResult { stdout: key.svg(made) }
+    expect run_command("12 -s U -t '' -o mark.svg") == CommandResult {}
+    expect read_file("mark.svg") == mark.svg(made, marking.judge(made, []), false)
+  })
+}
+
+test "a page that can't be saved exits with 1, says why, and leaves no file" with scenarios {
+  set_time_limit(120s)
+  with_tool(() => {
+    result = run_command("11 --level easy -o missing/sheet.svg")
+    expect result.exit_code == 1 and result.stdout == "" and result.stderr.contains("missing")
+    expect read_file("missing/sheet.svg") is none
+  })
+}
+
+test "a stuck valve is named in the corner of the sheet" with scenarios {
+  set_time_limit(120s)
+  with_tool(() => {
+    expect inspector.corner(run_command("12 --stuck u").stdout) == "Puzzle 12, medium, U stuck"
+  })
+}
+
+// Returns what a guide would type, given a corner such as "Puzzle 12, medium, U stuck".
+fn arguments_from(corner: Str) -> Text {
+  match corner.replace(",", "").words().list() {
+    ["Puzzle", seed, level] => "{seed} --level {level}"
+    ["Puzzle", seed, level, letter, "stuck"] => "{seed} --level {level} --stuck {letter}"
+    else => panic("a corner that names a puzzle")
+  }
+}
+
+test "the corner of any page leads to the key of that page's own puzzle" with scenarios {
+  set_time_limit(120s)
+  with_tool(() => {
+    made = each("11 -l easy", "11 -l easy -s c", "-3 -l easy -s A", "12 -s U")
+    key = run_command("{made} --key")
+    expect key.exit_code == 0
+    for page in ["", "--key", "--try AB --hint"] {
+      corner = inspector.corner(run_command("{made} {page}").stdout)
+      is_own_key = run_command("{arguments_from(corner)} --key") == key
+      expect (made, corner, is_own_key) == (made, corner, true)
+    }
+  })
+}
+
+// A mark's lines, as --words prints them
 
 fn expect_lines(arguments: Str, lines: [Str]) {
   expect run_command(arguments) == CommandResult { stdout: lines.map(line => "{line}\n").join("") }
 }
 
-test "--try with --words prints a mark's lines" with scenarios {
+test "a try that doesn't work is told where the water goes" with scenarios {
   set_time_limit(120s)
   with_tool(() => {
     expect_lines("12 --try GKLN --words", [
@@ -45,36 +109,12 @@ test "--try with --words prints a mark's lines" with scenarios {
       "That does not work yet.",
     ])
 
-    expect_lines("12 --try 'u, m l,Gg' --hint --words", [
-      "You closed G, L, M and U.",
-      "The burst runs dry.",
-      "Every named building has water.",
-      "That is the answer!",
-    ])
-
     expect_lines("11 -l easy -t KE -w --hint", [
       "You closed E and K.",
       "The burst runs dry.",
       "You cut off the hospital.",
       "That does not work yet.",
       "Hint: open E.",
-    ])
-
-    expect_lines("12 --try GLMUAB --words", [
-      "You closed A, B, G, L, M and U.",
-      "The burst runs dry.",
-      "Every named building has water.",
-      "That works, but 4 valves are enough.",
-      "You could open A or B again.",
-    ])
-
-    expect_lines("12 --try GKLNU --hint --words", [
-      "You closed G, K, L, N and U.",
-      "The burst runs dry.",
-      "Every named building has water.",
-      "That works, but 4 valves are enough.",
-      "None of yours is spare, so look for a different set.",
-      "Hint: open K.",
     ])
 
     expect_lines("18 --level hard --try NQ --hint --words", [
@@ -92,52 +132,89 @@ test "--try with --words prints a mark's lines" with scenarios {
       "That does not work yet.",
       "Hint: close F.",
     ])
+
+    expect_lines("-3 --level easy --try '' --hint --words", [
+      "You closed no valves.",
+      "Water still gets to the burst, through H.",
+      "Every named building has water.",
+      "That does not work yet.",
+      "Hint: close H.",
+    ])
   })
 }
 
-test "--try prints a mark's page, and -o saves either form" with scenarios {
+test "a try with too many valves is told which are spare, unless it gets a hint" with scenarios {
   set_time_limit(120s)
   with_tool(() => {
-    made = puzzle.make(1, :easy)
-    empty = marking.judge(made, [])
-    expect run_command("1 -l easy -t ''") == CommandResult { stdout: mark.svg(made, empty, false) }
-    expect run_command("1 -l easy --try= --hint -o mark.svg") == CommandResult {}
-    expect read_file("mark.svg") == mark.svg(made, empty, true)
-    expect run_command("1 -l easy -t , -w -o mark.txt") == CommandResult {}
-    expect read_file("mark.txt") is some(text) and text.starts_with("You closed no valves.\n")
-    expect read_file("mark.txt") == mark.words(made, empty, false)
+    expect_lines("12 --try GLMUAB --words", [
+      "You closed A, B, G, L, M and U.",
+      "The burst runs dry.",
+      "Every named building has water.",
+      "That works, but 4 valves are enough.",
+      "You could open A or B again.",
+    ])
+
+    expect_lines("12 --try GKLNU --hint --words", [
+      "You closed G, K, L, N and U.",
+      "The burst runs dry.",
+      "Every named building has water.",
+      "That works, but 4 valves are enough.",
+      "None of yours is spare, so look for a different set.",
+      "Hint: open K.",
+    ])
+
+    expect_lines("1 --try FHKLNP --hint --words", [
+      "You closed F, H, K, L, N and P.",
+      "The burst runs dry.",
+      "Every named building has water.",
+      "That works, but 4 valves are enough.",
+      "Hint: open K.",
+    ])
+
+    expect_lines("12 --try GLMUAB --hint --words", [
+      "You closed A, B, G, L, M and U.",
+      "The burst runs dry.",
+      "Every named building has water.",
+      "That works, but 4 valves are enough.",
+      "Hint: open A.",
+    ])
   })
 }
 
-test "a wrong try exits with 2, says why, and prints and saves no mark" with scenarios {
+test "a try may have commas, spaces and \"and\" between its letters, in any case" with scenarios {
   set_time_limit(120s)
   with_tool(() => {
-    for (arguments, reason) in [
-      ("--try BKQ --words", "no valve Q"),
-      ("--try bi", "no valve I"),
-      ("--try 'B;K'", ";"),
-      ("--try Bé", "é"),
-      ("--try B --key", "--try can't be used with --key"),
-      ("--try '' --key", "--try can't be used with --key"),
-      ("--hint", "--hint needs --try"),
-      ("--key --words", "--words needs --try"),
-    ] {
-      for out in ["", "-o mark.svg"] {
-        result = run_command("11 --level easy {arguments} {out}")
-        expect result.exit_code == 2 and result.stdout == "" and result.stderr.contains(reason)
-        expect read_file("mark.svg") is none
-      }
-    }
+    expect_lines("12 --try 'u, m l,Gg' --hint --words", [
+      "You closed G, L, M and U.",
+      "The burst runs dry.",
+      "Every named building has water.",
+      "That is the answer!",
+    ])
+
+    expect_lines("11 --level easy --try 'B, K and M' --words", [
+      "You closed B, K and M.",
+      "The burst runs dry.",
+      "Every named building has water.",
+      "That is the answer!",
+    ])
+
+    expect_lines("12 --stuck U --try 'g,l,m,q,AND r' --hint --words", [
+      "You closed G, L, M, Q and R.",
+      "The burst runs dry.",
+      "Every named building has water.",
+      "That is the answer!",
+    ])
+
+    expect_lines("12 --try 'and g' --words", [
+      "You closed A, D, G and N.",
+      "Water still gets to the burst, through M and K.",
+      "You cut off the bakery.",
+      "That does not work yet.",
+    ])
   })
 }
 
-test "the help covers marking" with scenarios {
-  with_tool(() => {
-    expect run_command("--help").stdout.contains(each("-t, --try LETTERS", "--hint", "-w, --words"))
-  })
-}
-
-test "--stuck changes a mark's lines only if the try names that valve" with scenarios {
+test "a mark never closes a stuck valve, and says so if the try names it" with scenarios {
   set_time_limit(120s)
   with_tool(() => {
     expect_lines("12 --stuck F --try GKLN --words", [
@@ -184,19 +261,7 @@ test "--stuck changes a mark's lines only if the try names that valve" with scen
       "That does not work yet.",
       "Hint: close E.",
     ])
-  })
-}
 
-test "--stuck works for the sheet, the key and a mark, with a new answer if need be"
-    with scenarios {
-  set_time_limit(120s)
-  with_tool(() => {
-    usual = puzzle.make(12, :medium)
-    made = samples.with_letter(usual, "U")
-    expect run_command("12 -s u") == CommandResult { stdout: sheet.svg(made) }
-    expect run_command("12 --stuck U --key") == CommandResult { stdout: key.svg(made) }
-    expect run_command("12 -s U -t '' -o mark.svg") == CommandResult {}
-    expect read_file("mark.svg") == mark.svg(made, marking.judge(made, []), false)
     expect_lines("12 -s U -t GLMU --hint -w", [
       "You closed G, L and M. U is stuck open.",
       "Water still gets to the burst, through F, U and Q.",
@@ -204,89 +269,23 @@ test "--stuck works for the sheet, the key and a mark, with a new answer if need
       "That does not work yet.",
       "Hint: close Q.",
     ])
-  })
-}
 
-test "a letter that can't be stuck exits with 2, says why, and prints and saves nothing"
-    with scenarios {
-  set_time_limit(120s)
-  with_tool(() => {
-    (arguments, reason) = each(
-      ("11 --level easy --stuck Q", "Q: this map has no such valve"),
-      ("11 -l easy -s i -t B", "i: this map has no such valve"),
-      ("12 --stuck AB --key", "AB: it has to be a single letter"),
-      ("11 -l easy -s AA", "AA: it has to be a single letter"),
-      ("11 -l easy -s 'A '", "\"A \": it has to be a single letter"),
-      ("11 -l easy -s ''", "\"\": it has to be a single letter"),
-      ("11 -l easy -s 7", "7: it has to be a single letter"),
-      ("11 -l easy -s é", "é"),
-      ("11 -l easy -s M", "M: with that valve stuck, no set of valves works"),
-      ("11 -l easy -s B --key", "B: with that valve stuck, there's more than one answer"),
-      ("2 -l easy -s G -t A -w", "G: with that valve stuck, the nearest valves are the answer"),
-      (
-        "5000 --level easy --stuck G",
-        "G: with that valve stuck, the nearest valves are the answer",
-      ),
-      ("11 -l easy -s C -t Q", "no valve Q"),
-    )
-    for out in ["", "-o page.svg"] {
-      result = run_command("{arguments} {out}")
-      expect result.exit_code == 2 and result.stdout == "" and result.stderr.contains(reason)
-      expect read_file("page.svg") is none
-    }
-  })
-}
-
-test "the help covers a stuck valve" with scenarios {
-  with_tool(() => {
-    expect run_command("--help").stdout.contains(each("-s, --stuck LETTER", "stuck open"))
-  })
-}
-
-test "a try may have \"and\" between its letters, but anywhere else that's A, N and D"
-    with scenarios {
-  set_time_limit(120s)
-  with_tool(() => {
-    expect_lines("11 --level easy --try 'B, K and M' --words", [
-      "You closed B, K and M.",
+    expect_lines("12 --stuck U --try FGKLMNQR --words", [
+      "You closed F, G, K, L, M, N, Q and R.",
       "The burst runs dry.",
       "Every named building has water.",
-      "That is the answer!",
-    ])
-
-    expect_lines("12 --stuck U --try 'g,l,m,q,AND r' --hint --words", [
-      "You closed G, L, M, Q and R.",
-      "The burst runs dry.",
-      "Every named building has water.",
-      "That is the answer!",
-    ])
-
-    expect_lines("12 --try 'and g' --words", [
-      "You closed A, D, G and N.",
-      "Water still gets to the burst, through M and K.",
-      "You cut off the bakery.",
-      "That does not work yet.",
+      "That works, but 5 valves are enough.",
+      "You could open F, K, M or N again.",
     ])
   })
 }
 
-test "an option with a value can't be given twice: that exits with 2, and prints and saves nothing"
-    with scenarios {
-  set_time_limit(120s)
+// The command line
+
+test "the help covers marking and a stuck valve" with scenarios {
   with_tool(() => {
-    (arguments, name) = each(
-      ("12 --try GL --try MU --words", "--try"),
-      ("12 -t GL -w --try=MU -o one.svg", "--try"),
-      ("12 -t '' -tGL", "--try"),
-      ("12 --stuck C --stuck F --key", "--stuck"),
-      ("12 -s C -s C -o one.svg", "--stuck"),
-      ("-l hard 12 --level easy", "--level"),
-      ("12 -o one.svg --out two.svg", "--out"),
-    )
-    result = run_command(arguments)
-    expect result.exit_code == 2 and result.stdout == ""
-    expect result.stderr.contains("{name} was given twice")
-    expect read_file("one.svg") is none and read_file("two.svg") is none
+    words = each("-t, --try LETTERS", "--hint", "-w, --words", "-s, --stuck LETTER", "stuck open")
+    expect run_command("--help").stdout.contains(words)
   })
 }
 
@@ -299,53 +298,65 @@ test "an option with no value may be given twice" with scenarios {
   })
 }
 
-test "a stuck valve is named in the corner of the sheet" with scenarios {
+test "a wrong command line exits with 2, says why, and prints and saves nothing" with scenarios {
   set_time_limit(120s)
   with_tool(() => {
-    expect inspector.corner(run_command("12 --stuck u").stdout) == "Puzzle 12, medium, U stuck"
-  })
-}
+    (arguments, reason) = each(
+      // The seed or the level is wrong.
+      ("", "SEED"),
+      ("x", "SEED"),
+      ("1.5", "SEED"),
+      ("9223372036854775808", "SEED"),
+      ("1 2", "too many arguments"),
+      ("1 --level huge", "--level"),
 
-// Returns what a guide would type, given a corner such as "Puzzle 12, medium, U stuck".
-fn arguments_from(corner: Str) -> Text {
-  match corner.replace(",", "").words().list() {
-    ["Puzzle", seed, level] => "{seed} --level {level}"
-    ["Puzzle", seed, level, letter, "stuck"] => "{seed} --level {level} --stuck {letter}"
-    else => panic("a corner that names a puzzle")
-  }
-}
+      // The options don't go together.
+      ("11 --level easy --try B --key", "--try can't be used with --key"),
+      ("11 --level easy --try '' --key", "--try can't be used with --key"),
+      ("11 --level easy --hint", "--hint needs --try"),
+      ("11 --level easy --key --words", "--words needs --try"),
 
-test "the corner of any page leads to the key of that page's own puzzle" with scenarios {
-  set_time_limit(120s)
-  with_tool(() => {
-    made = each("11 -l easy", "11 -l easy -s c", "-3 -l easy -s A", "12 -s U")
-    key = run_command("{made} --key")
-    expect key.exit_code == 0
-    for page in ["", "--key", "--try AB --hint"] {
-      corner = inspector.corner(run_command("{made} {page}").stdout)
-      is_own_key = run_command("{arguments_from(corner)} --key") == key
-      expect (made, corner, is_own_key) == (made, corner, true)
+      // An option with a value is given twice.
+      ("12 --try GL --try MU --words", "--try was given twice"),
+      ("12 -t GL -w --try=MU", "--try was given twice"),
+      ("12 -t '' -tGL", "--try was given twice"),
+      ("12 --stuck C --stuck F --key", "--stuck was given twice"),
+      ("12 -s C -s C", "--stuck was given twice"),
+      ("-l hard 12 --level easy", "--level was given twice"),
+      ("12 -o page.svg --out other.svg", "--out was given twice"),
+
+      // The try can't be read.
+      ("11 --level easy --try BKQ --words", "no valve Q"),
+      ("11 --level easy --try bi", "no valve I"),
+      ("11 --level easy --try 'B;K'", ";"),
+      ("11 --level easy --try 'B;K' --words", "commas"),
+      ("11 --level easy --try Bé", "é"),
+      ("11 -l easy -s C -t Q", "no valve Q"),
+
+      // The stuck valve's letter can't be read.
+      ("11 --level easy --stuck Q", "Q: this map has no such valve"),
+      ("11 -l easy -s i -t B", "i: this map has no such valve"),
+      ("12 --stuck AB --key", "AB: it has to be a single letter"),
+      ("11 -l easy -s AA", "AA: it has to be a single letter"),
+      ("11 -l easy -s 'A '", "\"A \": it has to be a single letter"),
+      ("11 -l easy -s ''", "\"\": it has to be a single letter"),
+      ("11 -l easy -s 7", "7: it has to be a single letter"),
+      ("11 -l easy -s é", "é"),
+
+      // The stuck valve would spoil the puzzle.
+      ("12 --stuck L --key", "L: with that valve stuck, no set of valves works"),
+      ("11 -l easy -s M", "M: with that valve stuck, no set of valves works"),
+      ("11 -l easy -s B --key", "B: with that valve stuck, there's more than one answer"),
+      ("2 -l easy -s G -t A -w", "G: with that valve stuck, the nearest valves are the answer"),
+      (
+        "5000 --level easy --stuck G",
+        "G: with that valve stuck, the nearest valves are the answer",
+      ),
+    )
+    for out in ["", "-o page.svg"] {
+      result = run_command("{arguments} {out}")
+      expect result.exit_code == 2 and result.stdout == "" and result.stderr.contains(reason)
+      expect read_file("page.svg") is none and read_file("other.svg") is none
     }
-  })
-}
-
-test "--hint leaves out the valves that could be opened again" with scenarios {
-  set_time_limit(120s)
-  with_tool(() => {
-    expect_lines("1 --try FHKLNP --hint --words", [
-      "You closed F, H, K, L, N and P.",
-      "The burst runs dry.",
-      "Every named building has water.",
-      "That works, but 4 valves are enough.",
-      "Hint: open K.",
-    ])
-
-    expect_lines("12 --try GLMUAB --hint --words", [
-      "You closed A, B, G, L, M and U.",
-      "The burst runs dry.",
-      "Every named building has water.",
-      "That works, but 4 valves are enough.",
-      "Hint: open A.",
-    ])
   })
 }

@@ -1,4 +1,4 @@
-// These tests mark a try from the sheet's picture alone, in the ticket's words, and compare.
+// These tests compare each mark with that of a plain marker, which has only the sheet's picture.
 import random { Rng }
 import ./canvas { Point }
 import ./font

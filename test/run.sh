@@ -29,3 +29,4 @@ code=0
 "$PROGRAM" 7 -o missing/sheet.svg 2> err || code=$?
 test "$code" = 1
 grep -qF 'no such file or folder' err
+test ! -e missing
