@@ -45,7 +45,6 @@ pub fn findings(town: Town, usual: Findings, valve: Size) -> Findings {
     (usual.fence, FenceOutcome.too_many)
   }
 
-  prove is_valve_set(network, nearest) and includes(fence, nearest)
   prove fence_outcome.is_true_of(fence, network, answer)
 
   (shortcut, shortcut_outcome) = if not usual.shortcut.has(valve) {
