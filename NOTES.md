@@ -66,5 +66,5 @@ of the first three is refused.
 ### The command line
 - Only commas and plain spaces separate a try's words, so a tab or an accented letter is refused.
   The message names the first character that's wrong, and gives a letter as a capital.
-- An option that takes a value is refused even if it's given the same one twice. One that takes
-  none, such as `--key`, may be repeated.
+- An option that takes a value is refused even if it's given the same one twice, and the message
+  names it. One that takes none, such as `--key`, may be repeated.
